@@ -1,7 +1,8 @@
 // Feeds the guard's command ring, and tracks how far the guard has got.
 
-import /guard { Command, Guard, SlotCount }
+import /guard { Cache, Command, Guard, SlotCount }
 import ./completions { Completions }
+import ./planning { Plan }
 import ./watchdog { Watchdog }
 
 // A place in the stream of commands, which is the count of the guard's marker there. It stands for
@@ -27,14 +28,24 @@ pub fn Ring.new(slots: SlotCount) -> Ring {
 
 pub fn Ring.last_issued(self) -> Ticket { Ticket(@markers.issued) }
 
+// The ticket that will stand for the commands that are pushed now.
+pub fn Ring.next_ticket(self) -> Ticket { @last_issued() + 1 }
+
 // The guard has carried out, or passed on to a device, every command before this ticket.
 pub fn Ring.last_confirmed(self) -> Ticket { Ticket(@markers.confirmed) }
 
 pub fn Ring.push(edit self, command: Command) { @outbox.push_back(command.encode()) }
 
+pub fn Ring.push_plan(edit self, cache: Cache, plan: Plan) {
+  match plan {
+    :narrow(ranges) => for range in ranges { @push(:invalidate(cache, range)) }
+    :total => @push(:flush(cache))
+  }
+}
+
 // Follows the commands so far with a marker for the guard.
 pub fn Ring.mark(edit self) -> Ticket {
-  claim result == @last_issued() and result > (old self).last_issued()
+  claim result == @last_issued() and result == (old self).next_ticket()
   claim @last_confirmed() == (old self).last_confirmed()
 
   @push(:mark_guard(@markers.issue()))
