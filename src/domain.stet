@@ -1,0 +1,121 @@
+// One guest's devices and revoked pages. This is where pages are batched, and where it's decided
+// that a batch is safe to reuse.
+
+import sorted/numbers
+import /guard { Device, Guest, Page }
+import ./link { Event, Link }
+import ./planning { Costs }
+import ./ring { Ring, Ticket }
+
+data Batch { ticket: Ticket, pages: List<Page> }
+
+pub type Domain {
+  guest: Guest,
+  links: List<Link> = [],
+  // The pages that are out of the table, and that no invalidation has been sent for.
+  collected: List<Page> = [],
+  collecting_since: MonotonicTime? = none,
+  // The batches that have been sent, oldest first.
+  batches: Deque<Batch> = Deque(),
+  pub readonly backlog: Size = 0,
+}
+  claim @backlog == @collected.size + @batches.map(batch => batch.pages.size).sum()
+
+pub fn Domain.new(guest: Guest) -> Domain { Domain { guest } }
+
+// Whether there's nothing for a poll to do.
+pub fn Domain.is_idle(self) -> Bool { @backlog == 0 and @links.all(link => link.is_idle()) }
+
+pub fn Domain.add_link(edit self, take link: Link) { @links.push(link) }
+
+pub fn Domain.block(edit self, device: Device) {
+  edit link = @links.first_where(each => each.device == device)
+    else panic("an attached device has a link in its guest's domain")
+
+  link.block()
+}
+
+pub fn Domain.watch_links(
+  edit self,
+  delivered: Ticket,
+  now: MonotonicTime,
+  timeout: Duration,
+  edit events: List<Event>,
+) {
+  for edit link in @links {
+    if link.watch(delivered, now, timeout) is some(event) { events.push(event) }
+  }
+}
+
+// A batch stops waiting for a device that has no link, so only a drained one may be removed.
+pub fn Domain.remove_drained_link(edit self) -> Link? {
+  claim if result is some(link) { link.state == :drained } else { identical(self, old self) }
+  claim every link in old @links {
+    link.state == :drained or any kept in @links { identical(kept, link) }
+  }
+
+  @links.remove(try @links.find_where(link => link.state == :drained))
+}
+
+// The page has to be out of the table already, or a cache could fetch it again.
+pub fn Domain.collect(edit self, page: Page) {
+  claim @collected == old @collected + [page] and @backlog == old @backlog + 1
+
+  @collected.push(page)
+  @backlog += 1
+}
+
+// Decides whether to send the collected pages, and starts timing them if they're new.
+//
+// A guest has one batch at a time waiting for the guard. That bounds the outbox, gives each guest a
+// turn, and makes batches larger when the guard is slow. A slow device doesn't delay the next one.
+pub fn Domain.is_due(
+  edit self,
+  delivered: Ticket,
+  now: MonotonicTime,
+  batch_size: Int,
+  max_delay: Duration,
+) -> Bool {
+  if @collected.is_empty() { return false }
+  since = @collecting_since else now
+  @collecting_since = since
+  if @batches.last() is some(batch) and batch.ticket > delivered { return false }
+  @collected.size >= batch_size or now - since >= max_delay
+}
+
+pub fn Domain.send_batch(edit self, costs: Costs, edit ring: Ring) {
+  claim @collected.is_empty() and @batches.size == old @batches.size + 1
+  claim @batches.last() is some(batch)
+    and is_permutation(batch.pages, old @collected)
+    and batch.ticket > ring.last_confirmed()
+
+  var pages = replace(edit @collected, [])
+  @collecting_since = none
+  numbers.sort_u32s(edit pages)
+  plan = planning.plan(pages, costs)
+
+  // The guard's cache goes first, or a device could fetch an old permission from it again.
+  ring.push_plan(:of_guard(@guest), plan)
+  for edit link in @links { link.send(plan, edit ring) }
+  @batches.push_back(Batch { ticket: ring.mark(), pages })
+}
+
+// Removes the oldest batch and returns its pages, if nothing can reach them any more.
+pub fn Domain.release_batch(edit self, delivered: Ticket) -> List<Page>? {
+  claim (result is not none)
+    == (old @batches.first() is some(batch)
+      and batch.ticket <= delivered
+      and every link in @links { link.state == :drained or batch.ticket <= link.cleared })
+
+  claim if result is some(pages) {
+    pages == (old @batches)[0].pages and @backlog == old @backlog - pages.size
+  } else {
+    identical(self, old self)
+  }
+
+  ticket = (try @batches.first()).ticket
+  if ticket > delivered or not @links.all(link => link.has_let_go(ticket)) { return none }
+  batch = try @batches.pop_front()
+  @backlog -= batch.pages.size
+  batch.pages
+}

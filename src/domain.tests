@@ -1,0 +1,60 @@
+import /guard { Geometry, Guard }
+import /simulator { Simulator }
+import ./completions { Completions }
+
+with Guard = Simulator(Geometry { pages: 16, guests: 1, devices: 2, ring_slots: 32 })
+
+test "pages are due when there are enough, or when they've waited long enough" {
+  var domain = Domain(0)
+  start = Clock.monotonic()
+  expect not domain.is_due(0, start - 1h, 3, 1ms)
+  domain.collect(1)
+  expect not domain.is_due(0, start, 3, 1ms)
+  domain.collect(2)
+  expect not domain.is_due(0, start + 999us, 3, 1ms)
+  expect domain.is_due(0, start + 1ms, 3, 1ms) and domain.is_due(0, start, 2, 1ms)
+}
+
+test "the next batch waits until the guard has taken the last one" {
+  var domain = Domain(0), ring = Ring(32)
+  now = Clock.monotonic()
+  domain.collect(1)
+  domain.send_batch(Costs {}, edit ring)
+  domain.collect(2)
+  expect not domain.is_due(ring.last_confirmed(), now, 1, 0s)
+  expect domain.is_due(ring.last_issued(), now, 1, 0s)
+}
+
+test "a batch waits for the guard and for every device" {
+  var domain = Domain(0), ring = Ring(32), events = List<Event>()
+  now = Clock.monotonic()
+  for device in [Device(0), 1] {
+    domain.add_link(Link.join(device, 0, Completions(0), edit ring))
+  }
+
+  for page in [Page(9), 8] { domain.collect(page) }
+  domain.send_batch(Costs {}, edit ring)
+  ticket = ring.last_issued()
+  ring.submit()
+
+  Guard.set_health(1, :silent)
+  Guard.settle()
+  domain.watch_links(ticket, now, 1ms, edit events)
+  expect domain.release_batch(ticket) is none
+
+  Guard.set_health(1, :working)
+  Guard.settle()
+  domain.watch_links(ticket, now, 1ms, edit events)
+  expect domain.release_batch(ticket - 1) is none
+  expect domain.release_batch(ticket) == [8, 9]
+  expect domain.is_idle() and events == [:attached(0), :attached(1)]
+}
+
+test "a blocked device's link stays until it has drained" {
+  var domain = Domain(0), ring = Ring(32), events = List<Event>()
+  domain.add_link(Link.join(1, 0, Completions(0), edit ring))
+  domain.block(1)
+  expect domain.remove_drained_link() is none
+  domain.watch_links(ring.last_issued(), Clock.monotonic(), 1ms, edit events)
+  expect domain.remove_drained_link()?.device == 1 and events == [:detached(1)]
+}
