@@ -1,0 +1,163 @@
+import ./guard { Geometry }
+import ./simulator { Simulator }
+
+const geometry = Geometry { pages: 1 << 14, guests: 2, devices: 3, ring_slots: 8 }
+
+type Rig { unit: Simulator, driver: Driver, now: MonotonicTime }
+
+// Guest 0 has devices 0 and 1, and guest 1 has device 2. The completion numbers are about to wrap.
+fn Rig.new(options: Options = Options {}) -> Rig {
+  var unit = Simulator(geometry, first_completion: 0xffff_fffe)
+  var driver = with Guard = edit unit { Driver(options) }
+  driver.attach(0, 0)
+  driver.attach(0, 1)
+  driver.attach(1, 2)
+  var rig = Rig { unit, driver, now: Clock.monotonic() }
+  expect rig.run(1ms).events == [:attached(0), :attached(1), :attached(2)]
+  rig
+}
+
+// Runs the hardware and polls every 10us, and returns all that was reported.
+fn Rig.run(edit self, time: Duration) -> Report {
+  var all = Report {}
+  end = @now + time
+  while @now < end {
+    @unit.settle()
+    report = with Guard = edit @unit { @driver.poll(@now) }
+    for batch in report.reusable { expect not batch.pages.any(page => @unit.is_reachable(page)) }
+    all.reusable.extend(report.reusable)
+    all.events.extend(report.events)
+    @now += 10us
+  }
+
+  all
+}
+
+fn Rig.grant(edit self, guest: Guest, page: Page) {
+  with Guard = edit @unit { @driver.grant(guest, page, :read_write) }
+}
+
+fn Rig.revoke(edit self, guest: Guest, page: Page) {
+  with Guard = edit @unit { @driver.revoke(guest, page) }
+}
+
+// Grants each page, has the guest's devices use it, and revokes it.
+fn Rig.use_and_revoke(edit self, guest: Guest, pages: [Page]) {
+  for page in pages {
+    @grant(guest, page)
+    for index in 0..3 {
+      _ = @unit.start_transfer(Device(u16(index)), page, :read_write)
+    }
+
+    @revoke(guest, page)
+    expect @unit.is_reachable(page)
+  }
+}
+
+fn released(guest: Guest, take pages: List<Page>) -> List<Reusable> { [Reusable { guest, pages }] }
+
+test "revoked pages come back in one batch, and only then can go to another guest" {
+  var rig = Rig()
+  rig.use_and_revoke(0, [9, 3, 700])
+  expect rig.grant(1, 9) fails :page_in_use(9)
+  expect rig.driver.backlog(0) == 3 and not rig.driver.is_idle()
+  expect rig.run(1ms) == Report { reusable: released(0, [3, 9, 700]) }
+  expect rig.driver.backlog(0) == 0 and rig.driver.is_idle()
+  rig.grant(1, 9)
+  expect rig.unit.start_transfer(2, 9, :read_write)
+    and not rig.unit.start_transfer(0, 9, :read_only)
+}
+
+test "a batch takes a marker and few invalidations for each cache" {
+  // The distance between pages, their number, and the invalidations that they should take.
+  (stride, count, invalidations) = each((1, 512, 1), (2, 512, 1), (200, 64, 64), (200, 65, 1))
+  var rig = Rig()
+  commands_before = rig.unit.commands_run
+  pages = List.filled_by(count, at => u32(at * stride))
+  rig.use_and_revoke(0, pages)
+  expect rig.run(1ms).reusable == released(0, pages)
+  expect rig.unit.commands_run - commands_before == 3 * (invalidations + 1)
+}
+
+test "a silent device's pages come back after it's blocked and drained" {
+  var rig = Rig(Options { timeout: 5ms })
+  rig.unit.set_health(1, :silent)
+  rig.use_and_revoke(0, [4])
+  expect rig.run(5ms) == Report {}
+  expect rig.run(1ms)
+    == Report { reusable: released(0, [4]), events: [:timed_out(1), :detached(1)] }
+
+  // The guest's other device carries on, and later pages don't wait.
+  rig.use_and_revoke(0, [5])
+  expect rig.run(1ms) == Report { reusable: released(0, [5]) }
+}
+
+test "a wedged device holds its guest's pages up to the limit, and nobody else's" {
+  var rig = Rig(Options { max_backlog: 2, timeout: 1ms })
+  rig.unit.set_health(0, :wedged)
+  rig.use_and_revoke(0, [1])
+  expect rig.run(50ms) == Report { events: [:timed_out(0), :stuck(0)] }
+  rig.use_and_revoke(0, [2])
+  rig.grant(0, 3)
+  expect rig.revoke(0, 3) fails :backlog_full(0)
+  expect rig.driver.attach(1, 0) fails :device_in_use(0)
+
+  rig.use_and_revoke(1, [10, 11])
+  expect rig.run(1ms) == Report { reusable: released(1, [10, 11]) }
+
+  rig.unit.set_health(0, :silent)
+  expect rig.run(1ms)
+    == Report { reusable: released(0, [1]) + released(0, [2]), events: [:detached(0)] }
+  rig.revoke(0, 3)
+}
+
+test "a stalled guard is reported, and releases nothing" {
+  var rig = Rig(Options { timeout: 1ms })
+  rig.use_and_revoke(0, [1])
+  rig.unit.is_stalled = true
+  expect rig.run(50ms) == Report { events: [:guard_stalled] }
+  rig.unit.is_stalled = false
+  expect rig.run(1ms) == Report { reusable: released(0, [1]) }
+}
+
+test "a device that moves to another guest brings no permissions with it" {
+  var rig = Rig()
+  rig.grant(0, 1)
+  expect rig.unit.start_transfer(1, 1, :read_write)
+  with Guard = edit rig.unit { rig.driver.detach(1) }
+  expect not rig.unit.start_transfer(1, 1, :read_write)
+  expect rig.run(1ms).events == [:detached(1)]
+  rig.driver.attach(1, 1)
+  expect rig.run(1ms).events == [:attached(1)]
+  expect not rig.unit.start_transfer(1, 1, :read_write)
+}
+
+test "a device that's attached during a batch can't pick up its pages" {
+  var rig = Rig(Options { max_delay: 0s })
+  with Guard = edit rig.unit { rig.driver.detach(1) }
+  expect rig.run(1ms).events == [:detached(1)]
+  rig.use_and_revoke(0, [1])
+  rig.unit.is_stalled = true
+  expect rig.run(1ms) == Report {}
+  rig.driver.attach(0, 1)
+  expect rig.run(1ms) == Report {} and not rig.unit.start_transfer(1, 1, :read_write)
+  rig.unit.is_stalled = false
+  expect rig.run(1ms) == Report { reusable: released(0, [1]), events: [:attached(1)] }
+}
+
+test "a caller's mistakes are refused" with Guard = Simulator(geometry) {
+  var driver = Driver()
+  expect driver.grant(2, 0, :read_only) fails :no_such_guest(2)
+  expect driver.grant(0, 1 << 14, :read_only) fails :no_such_page(16_384)
+  expect driver.revoke(0, 0) fails :page_not_granted(0)
+  driver.grant(0, 0, :read_only)
+  expect driver.grant(0, 0, :read_write) fails :page_in_use(0)
+  expect driver.revoke(1, 0) fails :page_not_granted(0)
+  driver.revoke(0, 0)
+  expect driver.revoke(0, 0) fails :page_not_granted(0)
+  expect driver.attach(2, 0) fails :no_such_guest(2)
+  expect driver.attach(0, 3) fails :no_such_device(3)
+  expect driver.detach(0) fails :device_not_attached(0)
+  driver.attach(0, 0)
+  expect driver.attach(1, 0) fails :device_in_use(0)
+}
