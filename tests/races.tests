@@ -1,0 +1,236 @@
+// Runs the driver against hardware that acts between any two of its accesses, with devices that
+// keep trying to use every page. What's safe is judged by the simulator's caches and transfers, and
+// not by anything that the driver keeps.
+
+import random
+import /guard { Device, Geometry, Guard, Guest, Page, Permission }
+import /revoke { Costs, Driver, Options }
+import /simulator { Health, Simulator }
+
+const page_count = 24
+const guest_count = 2
+const device_count = 4
+
+type RestlessUnit { geometry: Geometry, unit: Simulator, rng: random.Rng }
+
+fn RestlessUnit.stir(edit self) {
+  for _ in 0..@rng.below(4) {
+    device = Device(u16(@rng.below(device_count)))
+    match @rng.below(3) {
+      0 => @unit.step_guard()
+      1 => @unit.step_device(device)
+      else => for page in 0..page_count {
+        if @rng.below(2) == 0 { _ = @unit.start_transfer(device, u32(page), :read_write) }
+      }
+    }
+  }
+}
+
+RestlessUnit is Guard {
+  fn write_page(edit self, page: Page, entry: Permission?) {
+    @stir()
+    with Guard = edit @unit { Guard.write_page(page, entry) }
+    @stir()
+  }
+
+  fn write_device(edit self, device: Device, entry: Guest?) {
+    @stir()
+    with Guard = edit @unit { Guard.write_device(device, entry) }
+    @stir()
+  }
+
+  fn write_slot(edit self, slot: u32, word: u64) {
+    @stir()
+    with Guard = edit @unit { Guard.write_slot(slot, word) }
+  }
+
+  fn write_tail(edit self, slot: u32) {
+    with Guard = edit @unit { Guard.write_tail(slot) }
+    @stir()
+  }
+
+  fn geometry(self) -> Geometry { @geometry }
+
+  fn is_drained(edit self, device: Device) -> Bool {
+    @stir()
+    with Guard = edit @unit { Guard.is_drained(device) }
+  }
+
+  fn head(edit self) -> u32 {
+    @stir()
+    with Guard = edit @unit { Guard.head() }
+  }
+
+  fn guard_completion(edit self) -> u32 {
+    @stir()
+    with Guard = edit @unit { Guard.guard_completion() }
+  }
+
+  fn device_completion(edit self, device: Device) -> u32 {
+    @stir()
+    with Guard = edit @unit { Guard.device_completion(device) }
+  }
+}
+
+// What the caller knows of a page, from its own calls and the driver's reports.
+type Known = free | granted(Guest) | revoked(Guest)
+
+type World {
+  hardware: RestlessUnit,
+  driver: Driver,
+  max_backlog: Int,
+  now: MonotonicTime,
+  pages: List<Known>,
+  attached: Set<Device> = Set(),
+  released_count: Int = 0,
+}
+
+fn World.new(seed: Int) -> World {
+  var rng = random.new(seed)
+  geometry = Geometry {
+    pages: page_count,
+    guests: guest_count,
+    devices: device_count,
+    ring_slots: 2 + rng.below(20),
+  }
+
+  options = Options {
+    batch_size: 1 + rng.below(8),
+    max_delay: 10us * rng.below(4),
+    max_backlog: 1 + rng.below(12),
+    timeout: 10us * rng.below(30),
+    costs: Costs { range: rng.below(4), bystander: rng.below(3), flush: rng.below(20) },
+  }
+
+  var unit = Simulator(geometry, first_completion: u32.wrap(-rng.below(20)))
+  driver = with Guard = edit unit { Driver(options) }
+  World {
+    hardware: RestlessUnit { geometry, unit, rng },
+    driver,
+    max_backlog: options.max_backlog,
+    now: Clock.monotonic(),
+    pages: List.filled(page_count, Known.free),
+  }
+}
+
+fn World.below(edit self, limit: Int) -> Int { @hardware.rng.below(limit) }
+
+fn World.take_random_step(edit self) {
+  guest = Guest(u16(@below(guest_count)))
+  device = Device(u16(@below(device_count)))
+  page = u32(@below(page_count))
+  match @below(100) {
+    0..=19 => @grant(guest, page)
+    20..=49 => @revoke(guest, page)
+    50..=54 => @attach(guest, device)
+    55 => @detach(device)
+    56..=58 => @hardware.unit.set_health(device, :working)
+    59 => @hardware.unit.set_health(device, Health.all[@below(3)])
+    60..=62 => @hardware.unit.is_stalled = @below(5) == 0
+    63..=84 => for _ in 0..3 { @hardware.stir() }
+    else => @poll()
+  }
+}
+
+fn World.grant(edit self, guest: Guest, page: Page) {
+  with Guard = edit @hardware {
+    if @pages[page] == :free {
+      @driver.grant(guest, page, :read_write)
+      @pages[page] = :granted(guest)
+    } else {
+      expect @driver.grant(guest, page, :read_write) fails :page_in_use(_)
+    }
+  }
+}
+
+fn World.revoke(edit self, guest: Guest, page: Page) {
+  backlog = @pages.count(known => known == :revoked(guest))
+  expect @driver.backlog(guest) == backlog
+  with Guard = edit @hardware {
+    if @pages[page] != :granted(guest) {
+      expect @driver.revoke(guest, page) fails :page_not_granted(_)
+    } else if backlog == @max_backlog {
+      expect @driver.revoke(guest, page) fails :backlog_full(_)
+    } else {
+      @driver.revoke(guest, page)
+      @pages[page] = :revoked(guest)
+    }
+  }
+}
+
+fn World.attach(edit self, guest: Guest, device: Device) {
+  if @attached.has(device) {
+    expect @driver.attach(guest, device) fails :device_in_use(_)
+  } else {
+    @driver.attach(guest, device)
+    @attached.add(device)
+  }
+}
+
+fn World.detach(edit self, device: Device) {
+  with Guard = edit @hardware {
+    if @attached.has(device) {
+      @driver.detach(device)
+    } else {
+      expect @driver.detach(device) fails :device_not_attached(_)
+    }
+  }
+}
+
+fn World.poll(edit self) {
+  @now += 10us
+  report = with Guard = edit @hardware { @driver.poll(@now) }
+  for batch in report.reusable {
+    expect not batch.pages.is_empty() and batch.pages.is_sorted()
+    for page in batch.pages {
+      expect @pages[page] == :revoked(batch.guest)
+      @pages[page] = :free
+      @released_count += 1
+    }
+  }
+
+  for event in report.events {
+    if event is :detached(device) {
+      with Guard = edit @hardware.unit { expect @attached.has(device) and Guard.is_drained(device) }
+      @attached.swap_remove(device)
+    }
+  }
+
+  // This covers the pages from earlier reports too, which mustn't become reachable again.
+  for page, known in @pages {
+    if known == :free { expect not @hardware.unit.is_reachable(u32(page)) }
+  }
+}
+
+// Once the guard runs and no device is wedged, every page has to come back, even if some devices
+// never answer again.
+fn World.finish(edit self) {
+  @hardware.unit.is_stalled = false
+  for index in 0..device_count {
+    @hardware.unit.set_health(Device(u16(index)), if @below(2) == 0 { :working } else { :silent })
+  }
+
+  for _ in 0..1000 {
+    if @driver.is_idle() { break }
+    @hardware.unit.settle()
+    @poll()
+  }
+
+  expect @driver.is_idle() and not @pages.any(known => known is :revoked(_))
+}
+
+fn run(seed: Int, steps: Int) -> Int {
+  var world = World(seed)
+  for _ in 0..steps { world.take_random_step() }
+  world.finish()
+  world.released_count
+}
+
+test "no page is reusable while it's reachable, and each comes back once" (seed: Int) {
+  _ = run(seed, 1000)
+}
+
+test "long runs are safe too, and release plenty of pages" {
+  set_time_limit(120s)
+  expect run(each(0..20), 10_000) >= 20
+}
