@@ -1,0 +1,72 @@
+// Takes 16 GiB of 4 KiB pages back from guests with four devices each, in several orders. It prints
+// the time and the commands for each page, and panics if a page is lost or the commands are too
+// many. The time includes the simulator's, whose caches are empty here.
+import random
+import revoke { Device, Driver, Guest, Page }
+import ../guard { Geometry, Guard }
+import ../simulator { Simulator }
+
+const page_count = 1 << 22
+const devices_each = 4
+const pages_between_polls = 512
+
+// The guests own equal runs of pages.
+fn owner(page: Page, guests: Int) -> Guest { Guest(u16(page / (page_count / guests))) }
+
+// Returns how many pages were reported.
+fn poll(edit driver: Driver, edit unit: Simulator, edit now: MonotonicTime) -> Int {
+  now += 10us
+  unit.settle()
+  report = with Guard = edit unit { driver.poll(now) }
+  report.reusable.sum(batch => batch.pages.size)
+}
+
+fn measure(name: Str, pages: [Page], guests: Int, max_commands_per_page: F64) {
+  devices = guests * devices_each
+  var unit = Simulator(
+    Geometry { pages: page_count, guests, devices, ring_slots: 4096 },
+    first_completion: 0xffff_ff00,
+  )
+
+  var driver = with Guard = edit unit { Driver() }
+  var now = Clock.monotonic()
+  for index in 0..devices {
+    driver.attach(Guest(u16(index / devices_each)), Device(u16(index)))
+  }
+
+  while not driver.is_idle() { _ = poll(edit driver, edit unit, edit now) }
+  with Guard = edit unit {
+    for page in pages { driver.grant(owner(page, guests), page, :read_write) }
+  }
+
+  start = Clock.monotonic()
+  commands_before = unit.commands_run
+  var released = 0
+  for chunk in pages.chunks(pages_between_polls) {
+    with Guard = edit unit {
+      for page in chunk { driver.revoke(owner(page, guests), page) }
+    }
+
+    released += poll(edit driver, edit unit, edit now)
+  }
+
+  while not driver.is_idle() { released += poll(edit driver, edit unit, edit now) }
+  nanoseconds = (Clock.monotonic() - start).float_seconds() * 1e9 / F64(pages.size)
+  commands = F64(unit.commands_run - commands_before) / F64(pages.size)
+  Console.print("{name}: {nanoseconds.to_fixed(1)} ns and {commands.to_fixed(3)} commands a page")
+  if released != pages.size { panic("the wrong number of pages came back") }
+  if commands > max_commands_per_page { panic("too many commands") }
+}
+
+fn main() {
+  var pages = List.filled_by(page_count, at => u32(at)), rng = random.new(1)
+  measure("in order", pages, 1, 0.02)
+
+  var runs = List.filled_by(page_count / 16, at => at)
+  rng.shuffle(edit runs)
+  measure("runs of 16", pages.map(page => u32(runs[page / 16] * 16 + page % 16)), 1, 0.33)
+
+  rng.shuffle(edit pages)
+  measure("shuffled", pages, 1, 0.02)
+  measure("shuffled among 64 guests", pages, 64, 0.15)
+}
