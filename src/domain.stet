@@ -2,7 +2,7 @@
 // that a batch is safe to reuse.
 
 import sorted/numbers
-import /guard { Device, Guest, Page }
+import ../guard { Device, Guest, Page }
 import ./link { Event, Link }
 import ./planning { Costs }
 import ./ring { Ring, Ticket }

@@ -1,5 +1,5 @@
-import /guard { Geometry, Guard }
-import /simulator { Simulator }
+import ../guard { Geometry, Guard }
+import ../simulator { Simulator }
 import ./completions { Completions }
 
 with Guard = Simulator(Geometry { pages: 16, guests: 1, devices: 2, ring_slots: 32 })

@@ -1,6 +1,6 @@
 // One device's time with one guest: what it has been asked to drop, and what it has confirmed.
 
-import /guard { Device, Guard, Guest }
+import ../guard { Device, Guard, Guest }
 import ./completions { Completions }
 import ./planning { Plan }
 import ./ring { Ring, Ticket }

@@ -1,5 +1,5 @@
-import /guard { Geometry, Permission }
-import /simulator { Simulator }
+import ../guard { Geometry, Permission }
+import ../simulator { Simulator }
 
 const geometry = Geometry { pages: 4, guests: 2, devices: 1, ring_slots: 16 }
 const timeout = 1ms

@@ -1,6 +1,6 @@
 // Chooses the cheapest way to get a batch of pages out of a cache.
 
-import /guard { Order, Page, Range }
+import ../guard { Order, Page, Range }
 
 // The limit keeps the cost of 2^32 pages inside an Int.
 pub type Cost = Int where 0 <= it <= 1 << 30

@@ -1,6 +1,6 @@
 // Feeds the guard's command ring, and tracks how far the guard has got.
 
-import /guard { Cache, Command, Guard, SlotCount }
+import ../guard { Cache, Command, Guard, SlotCount }
 import ./completions { Completions }
 import ./planning { Plan }
 import ./watchdog { Watchdog }

@@ -3,9 +3,9 @@
 // not by anything that the driver keeps.
 
 import random
-import /guard { Device, Geometry, Guard, Guest, Page, Permission }
-import /revoke { Costs, Driver, Options }
-import /simulator { Health, Simulator }
+import ../guard { Device, Geometry, Guard, Guest, Page, Permission }
+import ../revoke { Costs, Driver, Options }
+import ../simulator { Health, Simulator }
 
 const page_count = 24
 const guest_count = 2
