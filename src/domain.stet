@@ -54,7 +54,7 @@ pub fn Domain.remove_drained_link(edit self) -> Link? {
     link.state == :drained or any kept in @links { identical(kept, link) }
   }
 
-  @links.remove(try @links.find_where(link => link.state == :drained))
+  @links.swap_remove(try @links.find_where(link => link.state == :drained))
 }
 
 // The page has to be out of the table already, or a cache could fetch it again.
