@@ -97,7 +97,12 @@ pub fn Link.watch(edit self, delivered: Ticket, now: MonotonicTime, timeout: Dur
     Guard.write_device(@device, none) called
   }
 
-  // A device that's leaving is never let back in.
+  // A device is only let in after it has answered, and one that's leaving never is.
+  claim every Guard.write_device(_, entry) returned _ {
+    entry is none
+      or (old @unanswered.first() is some(marker) and marker.count <= @markers.confirmed)
+  }
+
   claim if (old self).is_leaving() { @is_leaving() and Guard.write_device never called }
 
   match @state {
