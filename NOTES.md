@@ -14,3 +14,15 @@ SPEC.md names no hardware, so guard.stet defines the unit. These readings are ou
 5. Every revoked page comes back exactly once, and can't be granted to anyone until it has.
 6. A guest's backlog is bounded, and one guest's silent device doesn't hold up another guest.
 7. A batch costs no more than a total flush, and never needs more invalidations for each cache than it has pages.
+
+## Other rules
+- A guest's pages come back a batch at a time, oldest batch first, and in ascending order within a batch.
+- A guest's next batch isn't sent until the guard has confirmed its last, even if it's due. So a batch can be larger than `batch_size`.
+- `max_delay` and `timeout` count from the first poll that sees the wait. A device's time starts only when the guard has passed on its marker, and starts again at each answer.
+- A device that has timed out stays blocked, even if it answers later. The caller may attach it again after `:detached`.
+- A device that's being attached holds up its guest's new batches, and can time out, like any other.
+- `:detached` also waits until the guard has passed on the device's outstanding commands.
+- `:stuck` and `:guard_stalled` are reported once for each wait.
+- Detaching a device that's already draining does nothing.
+- When ranges and a total flush cost the same, the ranges are sent.
+- To change a page's access, revoke it and grant it again.

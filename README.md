@@ -1,2 +1,82 @@
 # revoke
-A driver for a simulated memory guard. It takes pages back from a guest's devices, and says when they are safe to reuse.
+A driver for a simulated memory guard, which takes pages back from a guest's devices and says when they are safe to reuse.
+
+Clearing a page's entry isn't enough, because the guard and each device cache permissions, and transfers may be in progress. So the driver batches revoked pages, sends each cache the cheapest aligned ranges or a total flush, and waits for completion markers. A device that stops answering is blocked, and the pages wait until it has drained.
+
+## Using it
+Add the package with `stet add DIR local/revoke`. This program prints `attached(0)` and then `reusable: [7]`:
+
+```stet
+import local/revoke { Driver }
+import local/revoke/guard { Geometry, Guard }
+import local/revoke/simulator { Simulator }
+
+fn main() {
+  var unit = Simulator(Geometry { pages: 4096, guests: 1, devices: 1, ring_slots: 64 })
+  var driver = with Guard = edit unit { Driver() }
+  with Guard = edit unit {
+    driver.attach(guest: 0, device: 0)
+    driver.grant(guest: 0, page: 7, access: :read_write)
+    driver.revoke(guest: 0, page: 7)
+  }
+
+  while not driver.is_idle() {
+    unit.settle()  // The simulated hardware only works when it's told to.
+    report = with Guard = edit unit { driver.poll(Clock.monotonic()) }
+    for event in report.events { Console.print("{event}") }
+    for batch in report.reusable { Console.print("reusable: {batch.pages}") }
+  }
+}
+```
+
+demo/main.stet goes on to a device that falls silent. Build it with `stet build demo/main.stet -o tmp/demo`, and run `tmp/demo`.
+
+| Call | What it does |
+|-|-|
+| `Driver(options)` | Takes charge of a guard that's as it was at power-on. |
+| `attach(guest, device)` | Flushes the device's cache, and lets it in when it confirms that. |
+| `detach(device)` | Blocks the device at once, and lets it drain. |
+| `grant(guest, page, access)` | Lets the guest's devices use a free page. |
+| `revoke(guest, page)` | Starts to take a page back. If it fails with `:backlog_full`, poll and try again. |
+| `poll(now)` | Does the work, and returns the reusable pages and any events. |
+| `backlog(guest)`, `is_idle()` | Say what's still waiting. |
+
+No call waits. The events are `:attached`, `:timed_out`, `:stuck` and `:detached` for a device, and `:guard_stalled`. After `:stuck` or `:guard_stalled`, pages are held until the hardware recovers, so a loop like the one above needs a way out.
+
+| Option | Default | Meaning |
+|-|-|-|
+| `batch_size`, `max_delay` | 512, 100us | A batch is sent when it has this many pages, or has waited this long. |
+| `max_backlog` | 65,536 | The most pages that one guest can have waiting. |
+| `timeout` | 100ms | How long the hardware may go without progress. |
+| `costs` | range 16, bystander 1, flush 1024 | The relative costs of a range, of a page that it covers needlessly, and of a total flush. |
+
+guard.stet defines the hardware, as the port `Guard`. simulator.stet provides it, and can silence or wedge a device or stall the guard, for your own tests.
+
+## Speed
+test/scale.stet revokes 2^22 pages, with four devices for each guest. The times are from one machine, and include the simulator's.
+
+| Pages | Time for each page | Commands for each page, over all five caches |
+|-|-:|-:|
+| In order | 11 ns | 0.02 |
+| In scattered runs of 16 | 23 ns | 0.32 |
+| Shuffled | 33 ns | 0.02 |
+| Shuffled among 64 guests | 39 ns | 0.13 |
+
+The driver keeps 4 bytes for each page of memory. A poll looks only at the guests that have work, and at each of their devices.
+
+## What's proved
+- A plan's ranges cover every page of its batch, and there are no more ranges than pages. Each command decodes to what was encoded.
+- The count of completed markers never gets ahead of the hardware's, and follows it across a wraparound. An old number confirms nothing, as long as it's from the last 2^32 markers.
+- A guest's oldest batch is released exactly when its marker is confirmed by the guard, and each of the guest's devices has cleared it or has drained.
+- Whatever the time is, watching a device clears a batch only if the device's register has reached that batch's marker. It counts as drained only if it was blocked and the guard then said so. Likewise, only the guard's register confirms the guard's markers.
+- Watching a device lets it in only after it has answered a marker, and never while it's draining.
+- Only a free page can be granted. Revoking clears the page's entry, and a refused `attach`, `detach`, `grant` or `revoke` leaves the driver as it was.
+- No guest's backlog exceeds `max_backlog`.
+
+## What's only tested
+- That those parts add up: the right commands go out in the right order, and a reported page is out of every cache that can be used and every transfer. tests/races.tests checks this against the simulator, with faults, wraparound, and hardware that acts between any two of the driver's accesses.
+- That every revoked page comes back exactly once when the guard runs and blocked devices drain, and that one guest's stuck device doesn't hold up another guest.
+- That the plan is the cheapest, compared with a search of all aligned ranges.
+- The ring's slot handling, and when batches and timeouts are due.
+
+Indexes and counts are checked at run time. NOTES.md has what's assumed about the hardware.
