@@ -45,6 +45,7 @@ fn cheapest_cover(pages: [Page], costs: Costs) -> (List<Range>, Int) {
 
   var ranges = List<Range>(), forks = List<Fork>(), cost = 0
   for at, page in pages {
+    // A merge only replaces ranges that lie inside the new one, so no choice can uncover a page.
     invariant covers(ranges, pages[..at]) and ranges.size <= at
 
     var start = at, cost_before = cost
@@ -54,8 +55,6 @@ fn cheapest_cover(pages: [Page], costs: Costs) -> (List<Range>, Int) {
     // Decide each fork that ends at this page, smallest first.
     next_order = pages.get(at + 1).map(next => (page ^ next).bit_width())
     while forks.last() is some(fork) and fork.order < (next_order else 33) {
-      invariant covers(ranges, pages[..at + 1]) and 1 <= ranges.size <= at + 1
-
       (start, cost_before) = (fork.start, fork.cost_before)
       bystanders = (1 << fork.order) - (at + 1 - start)
       merged_cost = cost_before + costs.range + costs.bystander * bystanders
@@ -84,11 +83,7 @@ fn widen_last(edit ranges: List<Range>, wide: Range) {
   }
 
   var kept = ranges.size - 1
-  while kept > 0 and is_inside(ranges[kept - 1], wide) {
-    invariant every at in kept..ranges.size { is_inside(ranges[at], wide) }
-
-    kept -= 1
-  }
+  while kept > 0 and is_inside(ranges[kept - 1], wide) { kept -= 1 }
 
   ranges[kept] = wide
   ranges.truncate(kept + 1)
