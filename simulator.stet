@@ -32,8 +32,8 @@ pub type Simulator {
   caches: List<Permissions>,
   devices: List<DeviceModel>,
   ring: List<u64>,
-  head: Size = 0,
-  tail: Size = 0,
+  head: Size,
+  tail: Size,
   fetched: Deque<Command> = Deque(),
   completion: u32,
   // A stalled guard neither fetches commands nor carries them out. It still checks transfers.
@@ -42,14 +42,27 @@ pub type Simulator {
 }
 
 // Makes a unit as it is at power-on, with no page granted and every device blocked. To try a
-// wraparound early, start the completion registers just below 2^32.
-pub fn Simulator.new(geometry: Geometry, first_completion: u32 = 0) -> Simulator {
+// wraparound early, start the completion registers just below 2^32. The devices' registers start at
+// the same number as the guard's, unless `device_completions` has one for each device.
+pub fn Simulator.new(
+  geometry: Geometry,
+  first_completion: u32 = 0,
+  device_completions: [u32] = [],
+  first_slot: u32 = 0,
+) -> Simulator {
+  require device_completions.is_empty() or device_completions.size == geometry.devices
+  require first_slot < geometry.ring_slots
+
   Simulator {
     geometry,
     page_table: List<Permission?>.filled(geometry.pages, none),
     caches: List.filled(geometry.guests, Permissions()),
-    devices: List.filled(geometry.devices, DeviceModel { completion: first_completion }),
+    devices: List.filled_by(geometry.devices, index => {
+      DeviceModel { completion: device_completions.get(index) else first_completion }
+    }),
     ring: List.filled(geometry.ring_slots, u64(0)),
+    head: first_slot,
+    tail: first_slot,
     completion: first_completion,
   }
 }

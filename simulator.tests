@@ -75,3 +75,17 @@ test "a blocked device drains unless it's wedged" {
   unit.settle()
   with Guard = edit unit { expect Guard.is_drained(0) == (health != :wedged) }
 }
+
+test "the ring and each register start where they're told to" {
+  geometry = Geometry { pages: 1, guests: 1, devices: 2, ring_slots: 4 }
+  var unit = Simulator(geometry, first_completion: 5, device_completions: [6, 7], first_slot: 2)
+  with Guard = edit unit {
+    expect Guard.head() == 2 and Guard.guard_completion() == 5
+    expect Guard.device_completion(0) == 6 and Guard.device_completion(1) == 7
+  }
+
+  expect not unit.step_guard()
+  unit.send([:mark_guard(9)])
+  unit.settle()
+  with Guard = edit unit { expect Guard.head() == 3 and Guard.guard_completion() == 9 }
+}

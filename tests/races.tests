@@ -102,7 +102,14 @@ fn World.new(seed: Int) -> World {
     costs: Costs { range: rng.below(4), bystander: rng.below(3), flush: rng.below(20) },
   }
 
-  var unit = Simulator(geometry, first_completion: u32.wrap(-rng.below(20)))
+  // The registers start apart, but near enough that one's number could pass for another's.
+  var unit = Simulator(
+    geometry,
+    first_completion: u32.wrap(-rng.below(20)),
+    device_completions: List.filled_by(device_count, _ => u32.wrap(-rng.below(20))),
+    first_slot: u32(rng.below(geometry.ring_slots)),
+  )
+
   driver = with Guard = edit unit { Driver(options) }
   World {
     hardware: RestlessUnit { geometry, unit, rng },
