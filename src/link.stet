@@ -97,6 +97,10 @@ pub fn Link.watch(edit self, delivered: Ticket, now: MonotonicTime, timeout: Dur
     Guard.write_device(@device, none) called
   }
 
+  claim before Guard.write_device(device, entry) {
+    device == old @device and (entry is none or entry == old @guest)
+  }
+
   // A device is only let in after it has answered, and one that's leaving never is.
   claim every Guard.write_device(_, entry) returned _ {
     entry is none

@@ -3,8 +3,8 @@
 // not by anything that the driver keeps.
 
 import random
-import ../guard { Device, Geometry, Guard, Guest, Page, Permission }
-import ../revoke { Costs, Driver, Options }
+import ../guard { Access, Device, Geometry, Guard, Guest, Page, Permission }
+import ../revoke { Costs, Driver, Event, Options }
 import ../simulator { Health, Simulator }
 
 const page_count = 24
@@ -20,7 +20,7 @@ fn RestlessUnit.stir(edit self) {
       0 => @unit.step_guard()
       1 => @unit.step_device(device)
       else => for page in 0..page_count {
-        if @rng.below(2) == 0 { _ = @unit.start_transfer(device, u32(page), :read_write) }
+        if @rng.below(2) == 0 { _ = @unit.start_transfer(device, u32(page), :read_only) }
       }
     }
   }
@@ -72,8 +72,9 @@ RestlessUnit is Guard {
   }
 }
 
-// What the caller knows of a page, from its own calls and the driver's reports.
+// What the caller knows of a page and of a device, from its own calls and the driver's reports.
 type Known = free | granted(Guest) | revoked(Guest)
+type Status = vacant | joining(Guest) | active(Guest) | leaving
 
 type World {
   hardware: RestlessUnit,
@@ -81,7 +82,9 @@ type World {
   max_backlog: Int,
   now: MonotonicTime,
   pages: List<Known>,
-  attached: Set<Device> = Set(),
+  // The access that each page was last granted with.
+  accesses: List<Access> = List.filled(page_count, Access.read_only),
+  devices: List<Status> = List.filled(device_count, Status.vacant),
   released_count: Int = 0,
 }
 
@@ -127,25 +130,41 @@ fn World.take_random_step(edit self) {
   device = Device(u16(@below(device_count)))
   page = u32(@below(page_count))
   match @below(100) {
-    0..=19 => @grant(guest, page)
+    0..=19 => @grant(guest, page, Access.all[@below(2)])
     20..=49 => @revoke(guest, page)
     50..=54 => @attach(guest, device)
     55 => @detach(device)
     56..=58 => @hardware.unit.set_health(device, :working)
     59 => @hardware.unit.set_health(device, Health.all[@below(3)])
     60..=62 => @hardware.unit.is_stalled = @below(5) == 0
-    63..=84 => for _ in 0..3 { @hardware.stir() }
+    63..=84 => {
+      for _ in 0..3 { @hardware.stir() }
+      @probe(device, page, Access.all[@below(2)])
+    }
     else => @poll()
   }
 }
 
-fn World.grant(edit self, guest: Guest, page: Page) {
+// A device can use what its guest has been granted. Beyond that, it may only go on using what its
+// guest is losing.
+fn World.probe(edit self, device: Device, page: Page, access: Access) {
+  is_allowed = @hardware.unit.start_transfer(device, page, access)
+  if @devices[Int(device)] is :active(guest)
+      and (access == :read_only or @accesses[page] == :read_write) {
+    if @pages[page] != :revoked(guest) { expect is_allowed == (@pages[page] == :granted(guest)) }
+  } else {
+    expect not is_allowed
+  }
+}
+
+fn World.grant(edit self, guest: Guest, page: Page, access: Access) {
   with Guard = edit @hardware {
     if @pages[page] == :free {
-      @driver.grant(guest, page, :read_write)
+      @driver.grant(guest, page, access)
       @pages[page] = :granted(guest)
+      @accesses[page] = access
     } else {
-      expect @driver.grant(guest, page, :read_write) fails :page_in_use(_)
+      expect @driver.grant(guest, page, access) fails :page_in_use(_)
     }
   }
 }
@@ -166,18 +185,19 @@ fn World.revoke(edit self, guest: Guest, page: Page) {
 }
 
 fn World.attach(edit self, guest: Guest, device: Device) {
-  if @attached.has(device) {
+  if @devices[Int(device)] != :vacant {
     expect @driver.attach(guest, device) fails :device_in_use(_)
   } else {
     @driver.attach(guest, device)
-    @attached.add(device)
+    @devices[Int(device)] = :joining(guest)
   }
 }
 
 fn World.detach(edit self, device: Device) {
   with Guard = edit @hardware {
-    if @attached.has(device) {
+    if @devices[Int(device)] != :vacant {
       @driver.detach(device)
+      @devices[Int(device)] = :leaving
     } else {
       expect @driver.detach(device) fails :device_not_attached(_)
     }
@@ -196,16 +216,32 @@ fn World.poll(edit self) {
     }
   }
 
-  for event in report.events {
-    if event is :detached(device) {
-      with Guard = edit @hardware.unit { expect @attached.has(device) and Guard.is_drained(device) }
-      @attached.swap_remove(device)
-    }
-  }
+  for event in report.events { @note(event) }
 
   // This covers the pages from earlier reports too, which mustn't become reachable again.
   for page, known in @pages {
     if known == :free { expect not @hardware.unit.is_reachable(u32(page)) }
+  }
+}
+
+// A device's events have to come in an order that makes sense.
+fn World.note(edit self, event: Event) {
+  match event {
+    :attached(device) => {
+      :joining(guest) = @devices[Int(device)] else panic("a device was attached unasked")
+      @devices[Int(device)] = :active(guest)
+    }
+    :timed_out(device) => {
+      expect @devices[Int(device)] is :joining(_) | :active(_)
+      @devices[Int(device)] = :leaving
+    }
+    :stuck(device) => expect @devices[Int(device)] == :leaving
+    :detached(device) => {
+      expect @devices[Int(device)] == :leaving
+      with Guard = edit @hardware.unit { expect Guard.is_drained(device) }
+      @devices[Int(device)] = :vacant
+    }
+    :guard_stalled => {}
   }
 }
 
@@ -224,6 +260,7 @@ fn World.finish(edit self) {
   }
 
   expect @driver.is_idle() and not @pages.any(known => known is :revoked(_))
+  expect @devices.all(status => status is :vacant | :active(_))
 }
 
 fn run(seed: Int, steps: Int) -> Int {
