@@ -82,6 +82,37 @@ test "a timeout blocks the device, and only the drain lets go" {
   expect rig.run(0s) == :detached(0) and rig.link.has_let_go(ticket)
 }
 
+test "a device's time starts again at each answer" {
+  var rig = Rig.busy()
+  rig.unit.set_health(0, :silent)
+  for _ in 0..3 { _ = rig.flush() }
+  expect rig.run(0s) is none
+  for _ in 0..2 {
+    rig.answer_once()
+    expect rig.run(999us) is none
+  }
+
+  expect rig.run(999us) is none and rig.run(1us) == :timed_out(0)
+}
+
+test "a device that has timed out stays blocked, even if it answers" {
+  var rig = Rig.joining()
+  rig.unit.set_health(0, :silent)
+  expect rig.run(0s) is none and rig.run(timeout) == :timed_out(0)
+  rig.unit.set_health(0, :working)
+  expect rig.run(0s) == :detached(0)
+  with Guard = edit rig.unit { expect Guard.is_drained(0) }
+}
+
+test "blocking a device again doesn't start its drain's time again" {
+  var rig = Rig.busy()
+  rig.unit.set_health(0, :wedged)
+  with Guard = edit rig.unit { rig.link.block() }
+  expect rig.run(0s) is none
+  with Guard = edit rig.unit { rig.link.block() }
+  expect rig.run(timeout) == :stuck(0)
+}
+
 test "a device isn't blamed for a stalled guard" {
   var rig = Rig.busy()
   rig.unit.is_stalled = true

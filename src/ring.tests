@@ -50,6 +50,34 @@ test "a stall is reported once, and confirms nothing" {
   expect not ring.observe(start + 2h, 1ms) and ring.last_confirmed() == ticket
 }
 
+test "a slow guard isn't stalled while it's fetching or confirming" {
+  var ring = Ring(4), now = Clock.monotonic()
+  for _ in 0..20 { ring.push(:flush(:of_guard(0))) }
+  for _ in 0..4 { _ = ring.mark() }
+
+  // First it only fetches, and at the end it only confirms what it has fetched.
+  ring.submit()
+  while Guard.step_guard() {
+    expect not ring.observe(now, 1ms) and not ring.observe(now + 999us, 1ms)
+    ring.submit()
+    now += 1ms
+  }
+
+  expect ring.last_confirmed() == ring.last_issued()
+}
+
+test "a guard that recovers and stalls again is reported again" {
+  var ring = Ring(4), now = Clock.monotonic()
+  for _ in 0..2 {
+    _ = ring.mark()
+    ring.submit()
+    expect not ring.observe(now, 1ms) and ring.observe(now + 1ms, 1ms)
+    Guard.settle()
+    now += 1h
+    expect not ring.observe(now, 1ms)
+  }
+}
+
 test "a head that makes no sense frees no slots" {
   var ring = Ring(4)
   for _ in 0..2 { _ = ring.mark() }
