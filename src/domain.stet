@@ -76,6 +76,11 @@ pub fn Domain.is_due(
   batch_size: Int,
   max_delay: Duration,
 ) -> Bool {
+  claim result
+    == (not @collected.is_empty()
+      and not (@batches.last() is some(batch) and batch.ticket > delivered)
+      and (@collected.size >= batch_size or now - (old @collecting_since else now) >= max_delay))
+
   if @collected.is_empty() { return false }
   since = @collecting_since else now
   @collecting_since = since

@@ -93,6 +93,11 @@ pub fn Link.watch(edit self, delivered: Ticket, now: MonotonicTime, timeout: Dur
     old @state == :draining and Guard.is_drained(@device) returned true
   }
 
+  // It leaves no command of its own in the ring.
+  claim if @state == :drained and old @state != :drained and @unanswered.last() is some(marker) {
+    marker.ticket <= delivered
+  }
+
   claim if @state == :draining and old @state != :draining {
     Guard.write_device(@device, none) called
   }
