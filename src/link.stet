@@ -70,6 +70,8 @@ pub fn Link.block(edit self) {
   claim (old self).is_leaving()
     or (@state == :draining and Guard.write_device(@device, none) called)
 
+  claim before Guard.write_device(device, entry) { device == old @device and entry is none }
+
   if @is_leaving() { return }
   Guard.write_device(@device, none)
   @state = :draining

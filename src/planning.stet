@@ -1,6 +1,6 @@
 // Chooses the cheapest way to get a batch of pages out of a cache.
 
-import ../guard { Order, Page, Range }
+import ../guard { Cache, Command, Order, Page, Range }
 
 // The limit keeps the cost of 2^32 pages inside an Int.
 pub type Cost = Int where 0 <= it <= 1 << 30
@@ -17,6 +17,14 @@ pub data Costs {
 }
 
 pub type Plan = narrow(List<Range>) | total
+
+// The commands that carry out a plan on one cache.
+pub spec fn Plan.commands(self, cache: Cache) -> [Command] {
+  match self {
+    :narrow(ranges) => ranges.map(range => Command.invalidate(cache, range))
+    :total => [Command.flush(cache)]
+  }
+}
 
 // The pages have to be in ascending order, with no repeats, for the plan to be the cheapest. It
 // covers them in any case. A tie goes to the narrow plan.

@@ -9,19 +9,51 @@ import ./watchdog { Watchdog }
 // all the commands before that marker.
 pub type Ticket = distinct Int
 
+// The commands that haven't been written to a slot yet. So a batch may be larger than the ring.
+type Outbox {
+  words: Deque<u64> = Deque(),
+  // Every command that was ever pushed, in order.
+  history: ProofOnly<List<Command>> = proof_only([]),
+}
+  // The commands leave in the order that they came in, and none is lost or changed.
+  claim @words.size <= @history.size
+  claim every at in 0..@words.size {
+    @words[at] == @history[@history.size - @words.size + at].encode()
+  }
+
+fn Outbox.push(edit self, command: Command) {
+  claim @history == old @history + [command] and @words.size == old @words.size + 1
+
+  @words.push_back(command.encode())
+  @history = proof_only(@history + [command])
+}
+
 pub type Ring {
   slots: SlotCount,
   // The slots from head up to tail are the guard's.
   head: u32,
   tail: u32,
-  // The commands that haven't been written to a slot yet. So a batch may be larger than the ring.
-  outbox: Deque<u64> = Deque(),
+  outbox: Outbox = Outbox {},
   markers: Completions,
   watchdog: Watchdog = :idle,
 } where head < slots and tail < slots
+  // Only `submit` writes commands, and no other call skips one.
+  claim every pub method except [submit] {
+    @written_count() == (old self).written_count() and @tail == old @tail
+  }
+
+// Every command that was ever pushed. The guard is given them in this order.
+pub spec fn Ring.history(self) -> [Command] { @outbox.history }
+
+// How many of those have been written to slots.
+pub spec fn Ring.written_count(self) -> Int { @history().size - @outbox.words.size }
 
 // The guard's ring has to be empty.
 pub fn Ring.new(slots: SlotCount) -> Ring {
+  claim result.history().is_empty() and result.slots == slots
+  claim any Guard.head() returned slot { result.head == slot and result.tail == slot }
+  claim any Guard.guard_completion() returned number { result.markers == Completions(number) }
+
   head = Guard.head()
   Ring { slots, head, tail: head, markers: Completions(Guard.guard_completion()) }
 }
@@ -34,9 +66,16 @@ pub fn Ring.next_ticket(self) -> Ticket { @last_issued() + 1 }
 // The guard has carried out, or passed on to a device, every command before this ticket.
 pub fn Ring.last_confirmed(self) -> Ticket { Ticket(@markers.confirmed) }
 
-pub fn Ring.push(edit self, command: Command) { @outbox.push_back(command.encode()) }
+pub fn Ring.push(edit self, command: Command) {
+  claim @history() == (old self).history() + [command] and @markers == old @markers
+
+  @outbox.push(command)
+}
 
 pub fn Ring.push_plan(edit self, cache: Cache, plan: Plan) {
+  // All of the plan is sent, and nothing else.
+  claim @history() == (old self).history() + plan.commands(cache) and @markers == old @markers
+
   match plan {
     :narrow(ranges) => for range in ranges { @push(:invalidate(cache, range)) }
     :total => @push(:flush(cache))
@@ -60,6 +99,11 @@ pub fn Ring.observe(edit self, now: MonotonicTime, timeout: Duration) -> Bool {
   claim @last_confirmed() == (old self).last_confirmed()
     or any Guard.guard_completion() returned number { Int(@last_confirmed()) % (1 << 32) == number }
 
+  // A slot is only free again once the guard's head has passed it.
+  claim @head == old @head or any Guard.head() returned slot { @head == slot }
+  claim @distance(@head, @tail) <= (old self).distance(old @head, @tail)
+  claim @history() == (old self).history()
+
   // A head that's outside the guard's slots would let us overwrite commands that it hasn't fetched.
   head = Guard.head()
   has_fetched = head < @slots and 0 < @distance(@head, head) <= @distance(@head, @tail)
@@ -72,11 +116,36 @@ pub fn Ring.observe(edit self, now: MonotonicTime, timeout: Duration) -> Bool {
 
 // Writes as many commands as fit, and then hands them over with one write to the tail.
 pub fn Ring.submit(edit self) {
-  claim @markers == old @markers
+  spec first = (old self).written_count()
+  spec room = old @slots - 1 - (old self).distance(old @head, old @tail)
+  claim @markers == old @markers and @history() == (old self).history() and @head == old @head
+  claim @written_count() == min(@history().size, first + room)
 
-  count = min(@outbox.size, @slots - 1 - @distance(@head, @tail))
-  for _ in 0..count {
-    Guard.write_slot(@tail, @outbox.pop_front() else panic("count is at most the outbox's size"))
+  // The history's next commands go in the next slots, each once. None is a slot of the guard's.
+  claim Guard.write_slot.calls.size == @written_count() - first
+  claim every at, call in Guard.write_slot.calls {
+    call.args.word == @history()[first + at].encode()
+      and call.args.slot == (old @tail + at) % @slots
+  }
+
+  // The tail moves past those slots, and only after they have all been written.
+  claim @tail == (old @tail + @written_count() - first) % @slots
+  claim @written_count() == first or Guard.write_tail(@tail) called
+  claim before Guard.write_tail(slot) {
+    slot == (old @tail + Guard.write_slot.calls.size) % old @slots
+  }
+
+  count = min(@outbox.words.size, @slots - 1 - @distance(@head, @tail))
+  for done in 0..count {
+    invariant @written_count() == first + done and Guard.write_slot.calls.size == done
+    invariant @tail == (old @tail + done) % @slots
+    invariant every at, call in Guard.write_slot.calls {
+      call.args.word == @history()[first + at].encode()
+        and call.args.slot == (old @tail + at) % @slots
+    }
+
+    word = @outbox.words.pop_front() else panic("count is at most the outbox's size")
+    Guard.write_slot(@tail, word)
     @tail = if @tail == @slots - 1 { 0 } else { @tail + 1 }
   }
 
@@ -85,5 +154,7 @@ pub fn Ring.submit(edit self) {
 
 // How many slots there are from one up to another, going around the ring.
 fn Ring.distance(self, from: u32, to: u32) -> Int {
+  claim if from < @slots and to < @slots { 0 <= result < @slots and (from + result) % @slots == to }
+
   if from <= to { to - from } else { @slots - from + to }
 }
