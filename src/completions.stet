@@ -5,13 +5,26 @@
 const modulus = 1 << 32
 
 // Both counts start at the register's first value, so a count's low bits are its marker's number.
-pub type Completions { pub readonly issued: Int, pub readonly confirmed: Int }
-  where 0 <= confirmed <= issued
+pub type Completions {
+  pub readonly issued: Int,
+  pub readonly confirmed: Int,
+  pub readonly first: ProofOnly<u32>,
+} where 0 <= confirmed <= issued
+  claim @first <= @confirmed
+  claim every method { @first == old @first }
+
+// Whether these are the numbers that were issued: each one after the register's first value, with
+// none left out or repeated. So the hardware's progress can be told from its register.
+pub spec fn Completions.has_issued(self, numbers: [u32]) -> Bool {
+  opaque
+  numbers.size == @issued - @first
+    and every at, number in numbers { number == (@first + at + 1) % modulus }
+}
 
 pub fn Completions.new(register: u32) -> Completions {
-  claim result.issued == register and result.confirmed == register
+  claim result.issued == register and result.confirmed == register and result.first == register
 
-  Completions { issued: register, confirmed: register }
+  Completions { issued: register, confirmed: register, first: proof_only(register) }
 }
 
 // Counts one more marker, and returns the number that it has to carry.

@@ -1,7 +1,8 @@
 // Feeds the guard's command ring, and tracks how far the guard has got.
 
-import ../guard { Cache, Command, Guard, SlotCount }
+import ../guard { Cache, Command, Device, Guard, SlotCount }
 import ./completions { Completions }
+import ./history { Unit, marker_numbers }
 import ./planning { Plan }
 import ./watchdog { Watchdog }
 
@@ -34,9 +35,10 @@ pub type Ring {
   head: u32,
   tail: u32,
   outbox: Outbox = Outbox {},
-  markers: Completions,
+  pub readonly markers: Completions,
   watchdog: Watchdog = :idle,
 } where head < slots and tail < slots
+  claim @markers.has_issued(marker_numbers(@outbox.history, :guard))
   // Only `submit` writes commands, and no other call skips one.
   claim every pub method except [submit] {
     @written_count() == (old self).written_count() and @tail == old @tail
@@ -45,7 +47,9 @@ pub type Ring {
 // Every command that was ever pushed. The guard is given them in this order.
 pub spec fn Ring.history(self) -> [Command] { @outbox.history }
 
-// How many of those have been written to slots.
+pub spec fn Ring.numbers(self, unit: Unit) -> [u32] { marker_numbers(@history(), unit) }
+
+// How many of the commands have been written to slots.
 pub spec fn Ring.written_count(self) -> Int { @history().size - @outbox.words.size }
 
 // The guard's ring has to be empty.
@@ -67,6 +71,7 @@ pub fn Ring.next_ticket(self) -> Ticket { @last_issued() + 1 }
 pub fn Ring.last_confirmed(self) -> Ticket { Ticket(@markers.confirmed) }
 
 pub fn Ring.push(edit self, command: Command) {
+  proved require command is not :mark_guard(_)
   claim @history() == (old self).history() + [command] and @markers == old @markers
 
   @outbox.push(command)
@@ -75,6 +80,7 @@ pub fn Ring.push(edit self, command: Command) {
 pub fn Ring.push_plan(edit self, cache: Cache, plan: Plan) {
   // All of the plan is sent, and nothing else.
   claim @history() == (old self).history() + plan.commands(cache) and @markers == old @markers
+  claim every unit: Unit { @numbers(unit) == (old self).numbers(unit) }
 
   match plan {
     :narrow(ranges) => for range in ranges { @push(:invalidate(cache, range)) }
@@ -86,8 +92,12 @@ pub fn Ring.push_plan(edit self, cache: Cache, plan: Plan) {
 pub fn Ring.mark(edit self) -> Ticket {
   claim result == @last_issued() and result == (old self).next_ticket()
   claim @last_confirmed() == (old self).last_confirmed()
+  claim @history() == (old self).history() + [Command.mark_guard(u32.wrap(@markers.issued))]
+  claim every device: Device {
+    @numbers(:device(device)) == (old self).numbers(:device(device))
+  }
 
-  @push(:mark_guard(@markers.issue()))
+  @outbox.push(:mark_guard(@markers.issue()))
   @last_issued()
 }
 
