@@ -37,8 +37,11 @@ pub type Link {
   watchdog: Watchdog = :idle,
 }
   claim every method { @device == old @device and @guest == old @guest }
-  claim every method { @markers.first == old @markers.first }
-  claim every method except [send] { @markers.issued == old @markers.issued }
+  claim every method except [send] {
+    every ring: Ring {
+      if (old self).is_in_step(ring) { @is_in_step(ring) }
+    }
+  }
 
 // Whether the link's counts are those of the device's markers in the ring.
 pub spec fn Link.is_in_step(self, ring: Ring) -> Bool {
