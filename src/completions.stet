@@ -13,6 +13,11 @@ pub type Completions {
   claim @first <= @confirmed
   claim every method { @first == old @first }
 
+// How many markers there are up to the one with this count.
+pub spec fn Completions.up_to(self, count: Int) -> Int { count - @first }
+
+pub spec fn Completions.answered(self) -> Int { @up_to(@confirmed) }
+
 // Whether these are the numbers that were issued: each one after the register's first value, with
 // none left out or repeated. So the hardware's progress can be told from its register.
 pub spec fn Completions.has_issued(self, numbers: [u32]) -> Bool {

@@ -14,3 +14,12 @@ pub spec fn marker_numbers(commands: [Command], unit: Unit) -> [u32] {
     else => []
   })
 }
+
+// A place in the history, which is the number of commands before it.
+pub spec data Position { at: Int } where at >= 0
+
+// A unit carries out its commands in order. So once it has answered this many of its markers, it
+// has carried out the command at `at` if one of those markers comes after that.
+pub spec fn is_confirmed(commands: [Command], at: Int, unit: Unit, answered: Int) -> Bool {
+  0 <= at < commands.size and marker_numbers(commands[..at], unit).size < answered
+}

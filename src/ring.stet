@@ -39,6 +39,7 @@ pub type Ring {
   watchdog: Watchdog = :idle,
 } where head < slots and tail < slots
   claim @markers.has_issued(marker_numbers(@outbox.history, :guard))
+  claim every pub method { @extends(old self) }
   // Only `submit` writes commands, and no other call skips one.
   claim every pub method except [submit] {
     @written_count() == (old self).written_count() and @tail == old @tail
@@ -48,6 +49,14 @@ pub type Ring {
 pub spec fn Ring.history(self) -> [Command] { @outbox.history }
 
 pub spec fn Ring.numbers(self, unit: Unit) -> [u32] { marker_numbers(@history(), unit) }
+
+// Nothing that was pushed or confirmed is ever taken back.
+pub spec fn Ring.extends(self, earlier: Ring) -> Bool {
+  earlier.history().is_prefix_of(@history())
+    and @markers.first == earlier.markers.first
+    and @markers.issued >= earlier.markers.issued
+    and @markers.confirmed >= earlier.markers.confirmed
+}
 
 // How many of the commands have been written to slots.
 pub spec fn Ring.written_count(self) -> Int { @history().size - @outbox.words.size }

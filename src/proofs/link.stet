@@ -1,0 +1,41 @@
+// What stays true of a link as it changes and the ring grows.
+
+part of link
+
+// All that a method may do to a link.
+pub spec fn Link.follows(self, earlier: Link) -> Bool {
+  @device == earlier.device
+    and @guest == earlier.guest
+    and @joined == earlier.joined
+    and @markers.first == earlier.markers.first
+    and @markers.issued >= earlier.markers.issued
+    and @markers.confirmed >= earlier.markers.confirmed
+    and (@is_leaving() or not earlier.is_leaving())
+    and (@state == :drained or earlier.state != :drained)
+    and every marker in @unanswered {
+      earlier.unanswered.items().has(marker)
+        or (not earlier.is_leaving() and marker.count > earlier.markers.issued)
+    }
+    and (@cleared == earlier.cleared or any marker in earlier.unanswered {
+      marker.ticket == @cleared and marker.count <= @markers.confirmed
+    })
+    and (@state != :active
+      or earlier.state == :active
+      or any marker in earlier.unanswered { marker.count <= @markers.confirmed })
+}
+
+// Any answer would confirm the flush, and a device that has been let in has given one.
+pub spec fn Link.awaits_flush(self, ring: Ring) -> Bool {
+  opaque
+  @is_flushed_by(@markers.up_to(@markers.issued), ring)
+    and every marker in @unanswered { @is_flushed_by(@markers.up_to(marker.count), ring) }
+    and (@state != :active or @is_flushed_by(@markers.answered(), ring))
+}
+
+pub proof fn flush_stays_awaited(earlier: Link, earlier_ring: Ring, link: Link, ring: Ring) {
+  about earlier.awaits_flush(earlier_ring), link.awaits_flush(ring)
+
+  require earlier.awaits_flush(earlier_ring), link.follows(earlier), ring.extends(earlier_ring)
+
+  claim link.awaits_flush(ring)
+}
