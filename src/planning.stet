@@ -26,10 +26,18 @@ pub spec fn Plan.commands(self, cache: Cache) -> [Command] {
   }
 }
 
+pub spec fn Plan.has(self, page: Page) -> Bool {
+  match self {
+    :narrow(ranges) => any range in ranges { range.has(page) }
+    :total => true
+  }
+}
+
 // The pages have to be in ascending order, with no repeats, for the plan to be the cheapest. It
 // covers them in any case. A tie goes to the narrow plan.
 pub fn plan(pages: [Page], costs: Costs) -> Plan {
   claim if result is :narrow(ranges) { covers(ranges, pages) and ranges.size <= pages.size }
+  claim every page in pages { result.has(page) }
 
   (ranges, cost) = cheapest_cover(pages, costs)
   if cost <= costs.flush { :narrow(ranges) } else { :total }
