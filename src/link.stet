@@ -42,6 +42,7 @@ pub type Link {
   pub readonly joined: ProofOnly<Position>,
 }
   claim every method { @follows(old self) }
+  claim every pub method except [watch] { @markers.confirmed == old @markers.confirmed }
   claim every method except [send] {
     every ring: Ring {
       if (old self).is_in_step(ring) { @is_in_step(ring) }
@@ -78,6 +79,7 @@ pub spec fn Link.has_dropped(self, revocation: Revocation, ring: Ring) -> Bool {
 pub fn Link.join(device: Device, guest: Guest, markers: Completions, edit ring: Ring) -> Link {
   proved require markers.has_issued(ring.numbers(:device(device)))
   claim result.device == device and result.guest == guest and result.state == :joining
+  claim result.markers.confirmed == markers.confirmed
   claim result.is_in_step(ring) and result.awaits_flush(ring) and ring.extends(old ring)
   claim result.joined.at == (old ring).history().size and result.is_within(ring.markers.issued)
   claim every other: Device {

@@ -40,6 +40,7 @@ pub type Ring {
 } where head < slots and tail < slots
   claim @markers.has_issued(marker_numbers(@outbox.history, :guard))
   claim every pub method { @extends(old self) }
+  claim every pub method except [observe] { @markers.confirmed == old @markers.confirmed }
   // Only `submit` writes commands, and no other call skips one.
   claim every pub method except [submit] {
     @written_count() == (old self).written_count() and @tail == old @tail
