@@ -30,7 +30,7 @@ fn Outbox.push(edit self, command: Command) {
 }
 
 pub type Ring {
-  slots: SlotCount,
+  pub readonly slots: SlotCount,
   // The slots from head up to tail are the guard's.
   head: u32,
   tail: u32,
