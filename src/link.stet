@@ -181,7 +181,9 @@ pub fn Link.watch(edit self, delivered: Ticket, now: MonotonicTime, timeout: Dur
   }
 
   // It leaves no command of its own in the ring.
-  claim if @state == :drained and old @state != :drained and @unanswered.last() is some(marker) {
+  claim if @state == :drained
+      and old @state != :drained
+      and @unanswered.items().last() is some(marker) {
     marker.ticket <= delivered
   }
 

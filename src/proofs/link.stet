@@ -72,24 +72,6 @@ pub proof fn will_still_drop(
   claim link.will_drop(revocation, ticket, ring)
 }
 
-pub proof fn stays_dropped(
-  earlier: Link,
-  earlier_ring: Ring,
-  link: Link,
-  ring: Ring,
-  revocation: Revocation,
-) {
-  require earlier.has_dropped(revocation, earlier_ring)
-  require link.follows(earlier), ring.extends(earlier_ring)
-  claim link.has_dropped(revocation, ring)
-}
-
-pub proof fn letting_go_is_dropping(link: Link, revocation: Revocation, ticket: Int, ring: Ring) {
-  require link.will_drop(revocation, ticket, ring),
-    link.state == :drained or ticket <= Int(link.cleared)
-  claim link.has_dropped(revocation, ring)
-}
-
 // Whether the link has heard of no ticket after this one.
 pub spec fn Link.is_within(self, ticket: Int) -> Bool {
   Int(@cleared) <= ticket and every marker in @unanswered { Int(marker.ticket) <= ticket }
