@@ -12,15 +12,18 @@ SPEC.md names no hardware, so guard.stet defines the unit. These readings are ou
 3. Completion numbers are compared correctly when they wrap around. An old number never confirms new work.
 4. A timeout never counts as success.
 5. Every revoked page comes back exactly once, and can't be granted to anyone until it has.
-6. A guest's backlog is bounded, and one guest's silent device doesn't hold up another guest.
+6. A guest's backlog is bounded, and so are the commands that wait for the guard. One guest's silent device doesn't hold up another guest.
 7. A batch costs no more than a total flush, and never needs more invalidations for each cache than it has pages.
+8. A device can use a page only as its guest was granted it, and brings no permission from an earlier guest.
 
 ## Other rules
 - A guest's pages come back a batch at a time, oldest batch first, and in ascending order within a batch.
+- If `max_backlog` is less than `batch_size`, a batch is full at `max_backlog` pages.
 - A guest's next batch isn't sent until the guard has confirmed its last, even if it's due. So a batch can be larger than `batch_size`.
 - `max_delay` and `timeout` count from the first poll that sees the wait. A device's time starts only when the guard has passed on its marker, and starts again at each answer.
+- The guard's time starts again whenever it fetches a command or confirms a marker.
 - A device that has timed out stays blocked, even if it answers later. The caller may attach it again after `:detached`.
-- A device that's being attached holds up its guest's new batches, and can time out, like any other.
+- A device that's being attached holds up its guest's new batches but not those already sent, and can time out, like any other.
 - `:detached` also waits until the guard has passed on the device's outstanding commands.
 - `:stuck` and `:guard_stalled` are reported once for each wait.
 - Detaching a device that's already draining does nothing.

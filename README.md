@@ -50,7 +50,7 @@ No call waits. The events are `:attached`, `:timed_out`, `:stuck` and `:detached
 | `timeout` | 100ms | How long the hardware may go without progress. |
 | `costs` | range 16, bystander 1, flush 1024 | The relative costs of a range, of a page that it covers needlessly, and of a total flush. |
 
-guard.stet defines the hardware, as the port `Guard`. simulator.stet provides it, and can silence or wedge a device or stall the guard, for your own tests.
+guard.stet defines the hardware, as the port `Guard`. simulator.stet provides it, for your own tests. It can silence or wedge a device, stall the guard, and start its ring and each register anywhere.
 
 ## Speed
 test/scale.stet revokes 2^22 pages, with four devices for each guest. The times are from one machine, and include the simulator's.
@@ -65,18 +65,31 @@ test/scale.stet revokes 2^22 pages, with four devices for each guest. The times 
 The driver keeps 4 bytes for each page of memory. A poll looks only at the guests that have work, and at each of their devices.
 
 ## What's proved
-- A plan's ranges cover every page of its batch, and there are no more ranges than pages. Each command decodes to what was encoded.
+The proofs are about the commands that the driver sends and the answers that it reads. They hold for any calls, at any times, and whatever the hardware answers. src/history.stet defines their terms.
+
+**When a page is reusable**
+- `poll` reports a page only if the guard was sent a command to drop it after its entry was cleared, and has answered a later marker.
+- Each of the guest's devices was also sent such a command, after the guard's, and has answered a later marker. The two exceptions are a device that the guard has said is blocked and drained, and one that was attached after the guard's command was queued.
+- A device is let in only for its own guest, and only after it has confirmed a total flush that was sent when it was attached. `detach` blocks it at once, and it's never let in while it's draining.
+- A timeout never counts as success. Only a unit's own register answers its markers, and a guest stops waiting for a device only when the guard says that it has drained.
+
+**Commands and markers**
+- A plan's ranges cover every page of its batch, and there are no more ranges than pages. All of the plan is queued for the guard, and for each device that isn't draining.
+- Commands go into the ring in the order that they were queued, each once, and never into a slot that the guard has yet to fetch. Each decodes to what was encoded.
+- Each unit's markers are numbered in one run from its register's first value, however often a device is detached and attached.
 - The count of completed markers never gets ahead of the hardware's, and follows it across a wraparound. An old number confirms nothing, as long as it's from the last 2^32 markers.
-- A guest's oldest batch is released exactly when its marker is confirmed by the guard, and each of the guest's devices has cleared it or has drained.
-- Whatever the time is, watching a device clears a batch only if the device's register has reached that batch's marker. It counts as drained only if it was blocked and the guard then said so. Likewise, only the guard's register confirms the guard's markers.
-- Watching a device lets it in only after it has answered a marker, and never while it's draining.
-- Only a free page can be granted. Revoking clears the page's entry, and a refused `attach`, `detach`, `grant` or `revoke` leaves the driver as it was.
+
+**Pages**
+- Only a free page can be granted, and its entry has just the guest and the access that were asked for. Revoking clears the entry.
+- A revoked page stays in its guest's backlog until one poll reports it, once and for that guest. Only that frees it, and the driver isn't idle before then.
 - No guest's backlog exceeds `max_backlog`.
+- `attach`, `detach`, `grant` and `revoke` accept every valid call, and one that's refused leaves the driver as it was.
 
 ## What's only tested
-- That those parts add up: the right commands go out in the right order, and a reported page is out of every cache that can be used and every transfer. tests/races.tests checks this against the simulator, with faults, wraparound, and hardware that acts between any two of the driver's accesses.
-- That every revoked page comes back exactly once when the guard runs and blocked devices drain, and that one guest's stuck device doesn't hold up another guest.
-- That the plan is the cheapest, compared with a search of all aligned ranges.
-- The ring's slot handling, and when batches and timeouts are due.
+- That those commands and answers really put a page out of every cache that can be used and every transfer. That depends on the hardware behaving as guard.stet says. tests/races.tests checks it against the simulator, with faults, wraparound, and hardware that acts between any two of the driver's accesses.
+- That anything happens at all: a `poll` that did nothing would meet its claims. The tests check that every revoked page comes back when the guard runs and blocked devices drain, and that one guest's stuck device doesn't hold up another guest.
+- That the plan is the cheapest by the caller's costs, compared with a search of all aligned ranges.
+- That the queued commands are bounded while the guard is stalled.
+- When batches and timeouts are due, the events, and the order of the reported pages.
 
-Indexes and counts are checked at run time. NOTES.md has what's assumed about the hardware.
+Indexes and counts are checked at run time, and the proofs say nothing of a call that panics. NOTES.md has what's assumed about the hardware.
