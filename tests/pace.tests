@@ -1,7 +1,8 @@
 // Runs the driver against hardware that works, but slowly. Time goes in ticks, with a poll in each.
 
+import random
 import ../guard { Device, Geometry, Guard, Page }
-import ../revoke { Driver, Options }
+import ../revoke { Costs, Driver, Options }
 import ../simulator { Simulator }
 
 const tick = 100us
@@ -74,4 +75,44 @@ test "a flood of pages takes few commands, even after a trickle to a slow device
 
   while not rig.driver.is_idle() { rig.advance() }
   expect rig.unit.commands_run - commands_before <= flood / 20
+}
+
+// However the earlier pages were spaced, a page only waits about as long as they would take in full
+// batches. Bystanders are free here, so a batch is one range and one marker for each cache.
+test "a page waits no longer than the backlog needs, at any pace" (seed: Int) {
+  var rng = random.new(seed)
+  paces = Paces {
+    guard: 1 + rng.below(3),
+    devices: List.filled_by(1 + rng.below(3), _ => 1 + rng.below(30)),
+  }
+
+  delay = rng.below(10)
+  options = Options {
+    batch_size: 1 + rng.below(64),
+    max_delay: tick * delay,
+    max_backlog: 1 + rng.below(200),
+    costs: Costs { bystander: 0 },
+  }
+
+  // The most ticks that one batch takes by itself, with a poll at each end.
+  slowest = paces.devices.max() else panic("there's a device")
+  round = 2 * (1 + paces.devices.size) * paces.guard + 2 * slowest + 2
+  full_batch = min(options.batch_size, options.max_backlog)
+
+  var rig = Rig(options, paces), deadlines = Deque<Int>()
+  for _ in 0..4 {
+    // A spell of single pages or of bursts.
+    spacing = 1 + rng.below(20)
+    burst = if rng.below(2) == 0 { 1 } else { 1 + rng.below(20) }
+    for step in 0..500 {
+      for _ in 0..if step % spacing == 0 { burst } else { 0 } {
+        // Besides the full batches, there's its own, and two small ones may be ahead of it.
+        rounds = deadlines.size / full_batch + 3
+        if rig.offer_page() { deadlines.push_back(rig.ticks + delay + rounds * round) }
+      }
+
+      for _ in rig.advance() { _ = deadlines.pop_front() }
+      if deadlines.first() is some(deadline) { expect rig.ticks <= deadline }
+    }
+  }
 }
