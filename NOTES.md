@@ -20,6 +20,7 @@ SPEC.md names no hardware, so guard.stet defines the unit. These readings are ou
 - A guest's pages come back a batch at a time, oldest batch first, and in ascending order within a batch.
 - If `max_backlog` is less than `batch_size`, a batch is full at `max_backlog` pages.
 - A guest's next batch isn't sent until the guard has confirmed its last, even if it's due. So a batch can be larger than `batch_size`.
+- A batch that isn't full also waits past `max_delay` while one of the guest's devices has two markers to answer, until that device answers or is blocked.
 - `max_delay` and `timeout` count from the first poll that sees the wait. A device's time starts only when the guard has passed on its marker, and starts again at each answer.
 - The guard's time starts again whenever it fetches a command or confirms a marker.
 - A device that has timed out stays blocked, even if it answers later. The caller may attach it again after `:detached`.

@@ -45,7 +45,7 @@ No call waits. The events are `:attached`, `:timed_out`, `:stuck` and `:detached
 
 | Option | Default | Meaning |
 |-|-|-|
-| `batch_size`, `max_delay` | 512, 100us | A batch is sent when it has this many pages, or has waited this long. |
+| `batch_size`, `max_delay` | 512, 100us | A batch is sent when it has this many pages, or has waited this long. Slow hardware gets fewer, larger batches. |
 | `max_backlog` | 65,536 | The most pages that one guest can have waiting. |
 | `timeout` | 100ms | How long the hardware may go without progress. |
 | `costs` | range 16, bystander 1, flush 1024 | The relative costs of a range, of a page that it covers needlessly, and of a total flush. |
@@ -90,6 +90,7 @@ The proofs are about the commands that the driver sends and the answers that it 
 - That anything happens at all: a `poll` that did nothing would meet its claims. The tests check that every revoked page comes back when the guard runs and blocked devices drain, and that one guest's stuck device doesn't hold up another guest.
 - That the plan is the cheapest by the caller's costs, compared with a search of all aligned ranges.
 - That the queued commands are bounded while the guard is stalled.
+- That small batches don't pile up in front of a slow guard or device. tests/pace.tests checks how long each page waits.
 - When batches and timeouts are due, the events, and the order of the reported pages.
 
 Indexes and counts are checked at run time, and the proofs say nothing of a call that panics. NOTES.md has what's assumed about the hardware.

@@ -159,7 +159,9 @@ pub fn Domain.collect(edit self, page: Page) {
 // Decides whether to send the collected pages, and starts timing them if they're new.
 //
 // A guest has one batch at a time waiting for the guard. That bounds the outbox, gives each guest a
-// turn, and makes batches larger when the guard is slow. A slow device doesn't delay the next one.
+// turn, and makes batches larger when the guard is slow. One that isn't full also waits for a
+// device that's behind, or small batches would fill the backlog, and each would only make room for
+// another.
 pub fn Domain.is_due(
   edit self,
   delivered: Ticket,
@@ -170,13 +172,16 @@ pub fn Domain.is_due(
   claim result
     == (not @collected.is_empty()
       and not (@batches.last() is some(batch) and batch.ticket > delivered)
-      and (@collected.size >= batch_size or now - (old @collecting_since else now) >= max_delay))
+      and (@collected.size >= batch_size
+        or (now - (old @collecting_since else now) >= max_delay
+          and every link in @links { not link.is_behind() })))
 
   if @collected.is_empty() { return false }
   since = @collecting_since else now
   @collecting_since = since
   if @batches.last() is some(batch) and batch.ticket > delivered { return false }
-  @collected.size >= batch_size or now - since >= max_delay
+  if @collected.size >= batch_size { return true }
+  now - since >= max_delay and not @links.any(link => link.is_behind())
 }
 
 pub fn Domain.send_batch(edit self, costs: Costs, edit ring: Ring) {

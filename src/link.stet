@@ -107,6 +107,9 @@ pub fn Link.is_leaving(self) -> Bool { @state is :draining | :drained }
 
 pub fn Link.is_idle(self) -> Bool { @state == :active and @unanswered.is_empty() }
 
+// Whether the device has a marker to work on and another waiting, so that more wouldn't hurry it.
+pub fn Link.is_behind(self) -> Bool { not @is_leaving() and @unanswered.size >= 2 }
+
 // Asks the device to carry out a plan and confirm it. One that's leaving isn't asked, so the batch
 // waits for it to drain.
 pub fn Link.send(edit self, plan: Plan, edit ring: Ring) {
