@@ -159,6 +159,7 @@ pub fn Link.block(edit self) {
     or (@state == :draining and Guard.write_device(@device, none) called)
 
   claim before Guard.write_device(device, entry) { device == old @device and entry is none }
+  claim never uses Guard except [Guard.write_device]
 
   if @is_leaving() { return }
   Guard.write_device(@device, none)
@@ -207,6 +208,7 @@ pub fn Link.watch(edit self, delivered: Ticket, now: MonotonicTime, timeout: Dur
   }
 
   claim if (old self).is_leaving() { @is_leaving() and Guard.write_device never called }
+  claim never uses Guard except [Guard.device_completion, Guard.is_drained, Guard.write_device]
 
   match @state {
     :joining | :active => @watch_answers(delivered, now, timeout)

@@ -40,7 +40,9 @@ pub type Ring {
 } where head < slots and tail < slots
   claim @markers.has_issued(marker_numbers(@outbox.history, :guard))
   claim every pub method { @extends(old self) }
-  claim every pub method except [observe] { @markers.confirmed == old @markers.confirmed }
+  claim every pub method except [observe] {
+    @markers.confirmed == old @markers.confirmed and @head == old @head
+  }
   // Only `submit` writes commands, and no other call skips one.
   claim every pub method except [submit] {
     @written_count() == (old self).written_count() and @tail == old @tail
@@ -132,6 +134,7 @@ pub fn Ring.observe(edit self, now: MonotonicTime, timeout: Duration) -> Bool {
   claim @head == old @head or any Guard.head() returned slot { @head == slot }
   claim @distance(@head, @tail) <= (old self).distance(old @head, @tail)
   claim @history() == (old self).history()
+  claim never uses Guard except [Guard.head, Guard.guard_completion]
 
   // A head that's outside the guard's slots would let us overwrite commands that it hasn't fetched.
   head = Guard.head()
@@ -163,6 +166,8 @@ pub fn Ring.submit(edit self) {
   claim before Guard.write_tail(slot) {
     slot == (old @tail + Guard.write_slot.calls.size) % old @slots
   }
+
+  claim never uses Guard except [Guard.write_slot, Guard.write_tail]
 
   count = min(@outbox.words.size, @slots - 1 - @distance(@head, @tail))
   for done in 0..count {
