@@ -83,7 +83,7 @@ The proofs are about the commands that the driver sends and the answers that it 
 - Only a free page can be granted, and its entry has just the guest and the access that were asked for. Revoking clears the entry.
 - A revoked page stays in its guest's backlog until one poll reports it, once and for that guest. Only that frees it, and the driver isn't idle before then.
 - No guest's backlog exceeds `max_backlog`.
-- `attach`, `detach`, `grant` and `revoke` accept every valid call, and one that's refused leaves the driver as it was.
+- `attach`, `detach`, `grant` and `revoke` accept every valid call, and one that's refused leaves the driver and the guard as they were.
 
 ## What's only tested
 - That those commands and answers really put a page out of every cache that can be used and every transfer. That depends on the hardware behaving as guard.stet says. tests/races.tests checks it against the simulator, with faults, wraparound, and hardware that acts between any two of the driver's accesses.

@@ -83,6 +83,7 @@ pub unique type Driver {
   // Every page that was ever revoked, and when.
   revocations: ProofOnly<List<Revocation>> = proof_only([]),
 }
+  claim every method { @options == old @options }
   claim every domain in @domains { domain.backlog <= @options.max_backlog }
   // A guest's batches wait for its links, so those have to be just the devices attached to it.
   claim every index, domain in @domains { Int(domain.guest) == index }
@@ -135,6 +136,7 @@ pub unique type Driver {
 // Takes charge of a guard that's as it was at power-on: no page is granted, nothing is cached,
 // every device is blocked and the ring is empty. Its registers may start at any number.
 pub fn Driver.new(options: Options = Options {}) -> Driver uses guard.Guard {
+  claim result.options == options and every state in result.pages { state == :free }
   claim any Guard.geometry() returned unit {
     result.ring.slots == unit.ring_slots
       and result.pages.size == unit.pages
@@ -222,7 +224,7 @@ pub fn Driver.grant(edit self, guest: Guest, page: Page, access: Access) fails R
     @pages == (old @pages).with_item_at(page, :granted(guest))
       and Guard.write_page(page, Permission { guest, access }) called
   } else {
-    identical(self, old self)
+    identical(self, old self) and Guard.write_page never called
   }
 
   claim before Guard.write_page(written, entry) {
@@ -272,6 +274,9 @@ pub fn Driver.revoke(edit self, guest: Guest, page: Page) fails Refusal uses gua
 
 // How many of a guest's pages have been revoked and aren't reusable yet.
 pub fn Driver.backlog(self, guest: Guest) -> Size fails Refusal {
+  claim succeeds == (Int(guest) < @domains.size)
+  claim if succeeds { result == @domains[Int(guest)].backlog }
+
   @check_guest(guest)
   @domains[Int(guest)].backlog
 }
