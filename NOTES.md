@@ -1,13 +1,12 @@
 # Notes
 
 ## Open questions
-SPEC.md names no hardware, so guard.stet defines the unit. These readings are ours.
-- **Can two guests share a page?** We assume not. The guard checks host page numbers and translates nothing, so a page has one owner, and revoking it leaves no other mapping behind.
-- **What if a blocked device never drains?** Its guest's revoked pages are held for as long as that lasts, even those that the device never had, and the caller is told once. The caller can't declare it drained.
-- **Is a device's completion believed?** Yes, if it names a marker that is outstanding. A device that confirms an invalidation and keeps the permission can't be detected.
-- **Can a register be reset, or read as all ones when its device is unplugged?** We assume not. If one does while an outstanding marker carries that number, which comes around once in 2^32 markers, the pages are released although the device may still reach them. The alternative is never to give a marker the number 0 or 2^32 - 1.
-- **Must a driver take over a guard that has been used?** We assume not, and `Driver()` doesn't check. A second driver takes every page to be free, while the first one's devices can still use them. The alternative is a start that blocks and drains every device, clears the table and flushes the guard.
-- **Can one guest have tens of thousands of devices?** We assume not. It works, but detaching many takes time that grows with the square of their number, and is seconds at 65,536. The alternative is an index of each guest's devices.
+There are none. SPEC.md names no hardware, so guard.stet defines the unit. The owner has decided these, and README.md gives each as a limit:
+- The caller can't declare a device drained. The pages that it may have reached stay held.
+- A page has one owner.
+- A number that an outstanding marker carries is believed, even 0 or all ones.
+- A driver needs a guard that's as it was at power-on.
+- It's acceptable that detaching tens of thousands of one guest's devices takes seconds.
 
 ## Rules that must always hold
 1. A page isn't called reusable until the guard has confirmed its invalidation, and each of the guest's devices has confirmed it too, or has been blocked and has drained.

@@ -52,6 +52,13 @@ No call waits. The events are `:attached`, `:timed_out`, `:stuck` and `:detached
 
 guard.stet defines the hardware, as the port `Guard`. simulator.stet provides it, for your own tests. It can silence or wedge a device, stall the guard, and start its ring and each register anywhere.
 
+## Limits
+- You can't declare a device drained. If it never drains, the pages that it may have reached stay held.
+- A page has one owner, so two guests can't share it.
+- A number that an outstanding marker carries is believed, even 0 or all ones. If a register resets, or reads as all ones when its device is unplugged, while a marker has that number, pages that the device can still reach are released. Each number comes around once in 2^32 markers. Nor can the driver detect a device that confirms an invalidation and keeps the permission.
+- A driver needs a guard that's as it was at power-on, and `Driver()` doesn't check. A second driver would take every page to be free, while the first one's devices could still use them.
+- Detaching tens of thousands of one guest's devices takes seconds, since the time grows with the square of their number.
+
 ## Speed
 test/scale.stet revokes 2^22 pages, with four devices for each guest. The times are from one machine, and include the simulator's.
 
@@ -93,4 +100,4 @@ The proofs are about the commands that the driver sends and the answers that it 
 - That small batches don't pile up in front of a slow guard or device. tests/pace.tests checks how long each page waits.
 - When batches and timeouts are due, the events, and the order of the reported pages.
 
-Indexes and counts are checked at run time, and the proofs say nothing of a call that panics. NOTES.md has what's assumed about the hardware.
+Indexes and counts are checked at run time, and the proofs say nothing of a call that panics. The limits above say what's assumed about the hardware.
