@@ -213,6 +213,22 @@ test "only a full batch is sent to a device that has two to answer" {
   expect rig.run(1ms).reusable.map(batch => batch.pages) == [[1], [2], [3, 4, 5], [6, 7]]
 }
 
+test "small batches don't pile up in front of a device that's being attached" {
+  var rig = Rig(Options { max_delay: 0s })
+  rig.detach(1)
+  expect rig.run(1ms) == Report { events: [:detached(1)] }
+  rig.unit.set_health(1, :silent)
+  rig.driver.attach(0, 1)
+  for page in 1..=4 {
+    rig.use_and_revoke(0, [u32(page)])
+    expect rig.run(100us) == Report {}
+  }
+
+  rig.unit.set_health(1, :working)
+  expect rig.run(1ms)
+    == Report { reusable: released(0, [1]) + released(0, [2, 3, 4]), events: [:attached(1)] }
+}
+
 test "a device that's behind stops delaying batches once it's blocked" {
   var rig = Rig(Options { max_delay: 0s, timeout: 1ms })
   rig.unit.set_health(1, :wedged)

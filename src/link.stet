@@ -108,7 +108,12 @@ pub fn Link.is_leaving(self) -> Bool { @state is :draining | :drained }
 pub fn Link.is_idle(self) -> Bool { @state == :active and @unanswered.is_empty() }
 
 // Whether the device has a marker to work on and another waiting, so that more wouldn't hurry it.
-pub fn Link.is_behind(self) -> Bool { not @is_leaving() and @unanswered.size >= 2 }
+pub fn Link.is_behind(self) -> Bool {
+  // One that's being attached counts too, and the marker after its flush is one of the two.
+  claim result == (@state is :joining | :active and @unanswered.size >= 2)
+
+  not @is_leaving() and @unanswered.size >= 2
+}
 
 // Asks the device to carry out a plan and confirm it. One that's leaving isn't asked, so the batch
 // waits for it to drain.
