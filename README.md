@@ -1,7 +1,7 @@
 # revoke
 A driver for a simulated memory guard, which takes pages back from a guest's devices and says when they are safe to reuse.
 
-Clearing a page's entry isn't enough, because the guard and each device cache permissions, and transfers may be in progress. So the driver batches revoked pages, sends each cache the cheapest aligned ranges or a total flush, and waits for completion markers. A device that stops answering is blocked, and the pages wait until it has drained.
+Clearing a page's entry isn't enough, because the guard and each device cache permissions, and transfers may be in progress. So the driver batches revoked pages, sends each cache the cheapest aligned ranges or a total flush, and waits for completion markers. A device that stops answering is blocked, and the pages that it may have reached wait until it has drained. Pages that are granted after it was blocked don't wait for it, so its guest can carry on.
 
 ## Using it
 Add the package with `stet add DIR local/revoke`. This program prints `attached(0)` and then `reusable: [7]`:
@@ -41,12 +41,12 @@ demo/main.stet goes on to a device that falls silent. Build it with `stet build 
 | `poll(now)` | Does the work, and returns the reusable pages and any events. |
 | `backlog(guest)`, `is_idle()` | Say what's still waiting. |
 
-No call waits. The events are `:attached`, `:timed_out`, `:stuck` and `:detached` for a device, and `:guard_stalled`. After `:stuck` or `:guard_stalled`, pages are held until the hardware recovers, so a loop like the one above needs a way out.
+No call waits. The events are `:attached`, `:timed_out`, `:stuck` and `:detached` for a device, and `:guard_stalled`. After `:stuck`, the pages that were granted before the device was blocked are held until it recovers, and after `:guard_stalled` all pages are. So a loop like the one above needs a way out.
 
 | Option | Default | Meaning |
 |-|-|-|
 | `batch_size`, `max_delay` | 512, 100us | A batch is sent when it has this many pages, or has waited this long. Slow hardware gets fewer, larger batches. |
-| `max_backlog` | 65,536 | The most pages that one guest can have waiting. |
+| `max_backlog` | 65,536 | The most pages that one guest can have waiting, including those that a stuck device holds. |
 | `timeout` | 100ms | How long the hardware may go without progress. |
 | `costs` | range 16, bystander 1, flush 1024 | The relative costs of a range, of a page that it covers needlessly, and of a total flush. |
 
@@ -69,7 +69,7 @@ test/scale.stet revokes 2^22 pages, with four devices for each guest. The times 
 | Shuffled | 33 ns | 0.02 |
 | Shuffled among 64 guests | 39 ns | 0.13 |
 
-The driver keeps 4 bytes for each page of memory. A poll looks only at the guests that have work, and at each of their devices.
+The driver keeps 12 bytes for each page of memory. A poll looks only at the guests that have work, and at each of their devices. A page that a stuck device holds is set aside once, when nothing else holds it, and costs later polls nothing until one releases it. test/stuck.stet grants and revokes 2^20 pages behind a stuck device, in 14 ns each whether it holds no pages or 60,000.
 
 ## What's proved
 The proofs are about the commands that the driver sends and the answers that it reads. They hold for any calls, at any times, and whatever the hardware answers. src/history.stet defines their terms.

@@ -269,9 +269,10 @@ test "a silent device's pages come back after it's blocked and drained" {
 test "a wedged device holds its guest's pages up to the limit, and nobody else's" {
   var rig = Rig(Options { max_backlog: 2, timeout: 1ms })
   rig.unit.set_health(0, :wedged)
+  rig.grant(0, 2)
   rig.use_and_revoke(0, [1])
   expect rig.run(50ms) == Report { events: [:timed_out(0), :stuck(0)] }
-  rig.use_and_revoke(0, [2])
+  rig.revoke(0, 2)
   rig.grant(0, 3)
   expect rig.revoke(0, 3) fails :backlog_full(0)
   expect rig.driver.attach(1, 0) fails :device_in_use(0)
@@ -442,12 +443,12 @@ test "a silent device times out while the guard is stalled on a later batch" {
 test "a blocked device is sent nothing, and one poll releases all that it held up" {
   var rig = Rig(Options { max_delay: 0s })
   rig.unit.set_health(1, :wedged)
-  rig.grant(0, 9)
+  for page in [Page(1), 2, 9] { rig.grant(0, page) }
   expect rig.unit.start_transfer(1, 9, :read_write)
   rig.detach(1)
   commands_before = rig.unit.commands_run
   for page in [Page(1), 2] {
-    rig.use_and_revoke(0, [page])
+    rig.revoke(0, page)
     expect rig.run(100us) == Report {}
   }
 

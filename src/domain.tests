@@ -2,6 +2,8 @@ import ../guard { Geometry, Guard }
 import ../simulator { Simulator }
 import ./completions { Completions }
 
+const grants: [GrantNumber; 16] = [0; 16]
+
 with Guard = Simulator(Geometry { pages: 16, guests: 1, devices: 2, ring_slots: 32 })
 
 test "pages are due when there are enough, or when they've waited long enough" {
@@ -39,22 +41,22 @@ test "a batch waits for the guard and for every device" {
 
   Guard.set_health(1, :silent)
   Guard.settle()
-  domain.watch_links(ticket, now, 1ms, edit events)
-  expect domain.release_batch(ticket) is none
+  domain.watch_links(ticket, 0, now, 1ms, edit events)
+  expect domain.release_batch(ticket, grants) is none
 
   Guard.set_health(1, :working)
   Guard.settle()
-  domain.watch_links(ticket, now, 1ms, edit events)
-  expect domain.release_batch(ticket - 1) is none
-  expect domain.release_batch(ticket) == [8, 9]
+  domain.watch_links(ticket, 0, now, 1ms, edit events)
+  expect domain.release_batch(ticket - 1, grants) is none
+  expect domain.release_batch(ticket, grants) == [8, 9]
   expect domain.is_idle() and events == [:attached(0), :attached(1)]
 }
 
 test "a blocked device's link stays until it has drained" {
   var domain = Domain(0), ring = Ring(32), events = List<Event>()
   domain.add_link(Link.join(1, 0, Completions(0), edit ring))
-  domain.block(1)
+  domain.block(1, 0)
   expect domain.remove_drained_link() is none
-  domain.watch_links(ring.last_issued(), Clock.monotonic(), 1ms, edit events)
+  domain.watch_links(ring.last_issued(), 0, Clock.monotonic(), 1ms, edit events)
   expect domain.remove_drained_link()?.device == 1 and events == [:detached(1)]
 }
