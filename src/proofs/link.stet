@@ -10,8 +10,7 @@ pub spec fn Link.follows(self, earlier: Link) -> Bool {
     and @markers.first == earlier.markers.first
     and @markers.issued >= earlier.markers.issued
     and @markers.confirmed >= earlier.markers.confirmed
-    and (@is_leaving() or not earlier.is_leaving())
-    and (@state == :drained or earlier.state != :drained)
+    and (@state == :drained or @state == earlier.state or not earlier.is_leaving())
     and every marker in @unanswered {
       earlier.unanswered.items().has(marker)
         or (not earlier.is_leaving() and marker.count > earlier.markers.issued)
