@@ -76,9 +76,9 @@ The proofs are about the commands that the driver sends and the answers that it 
 
 **When a page is reusable**
 - `poll` reports a page only if the guard was sent a command to drop it after its entry was cleared, and has answered a later marker.
-- Each of the guest's devices was also sent such a command, after the guard's, and has answered a later marker. The two exceptions are a device that the guard has said is blocked and drained, and one that was attached after the guard's command was queued.
+- Each of the guest's devices was also sent such a command, after the guard's, and has answered a later marker. The three exceptions are a device that the guard has said is blocked and drained, one that was attached after the guard's command was queued, and one that was blocked before the page was granted and has stayed blocked.
 - A device is let in only for its own guest, and only after it has confirmed a total flush that was sent when it was attached. `detach` blocks it at once, and it's never let in while it's draining.
-- A timeout never counts as success. Only a unit's own register answers its markers, and a guest stops waiting for a device only when the guard says that it has drained.
+- A timeout never counts as success. Only a unit's own register answers its markers, and the pages that a blocked device holds wait until the guard says that it has drained.
 
 **Commands and markers**
 - A plan's ranges cover every page of its batch, and there are no more ranges than pages. Queuing a plan for a cache queues all of it.
@@ -95,6 +95,8 @@ The proofs are about the commands that the driver sends and the answers that it 
 ## What's only tested
 - That those commands and answers really put a page out of every cache that can be used and every transfer. That depends on the hardware behaving as guard.stet says. tests/races.tests checks it against the simulator, with faults, wraparound, and hardware that acts between any two of the driver's accesses.
 - That anything happens at all: a `poll` that did nothing would meet its claims. The tests check that every revoked page comes back when the guard runs and blocked devices drain, and that one guest's stuck device doesn't hold up another guest.
+- That a page comes back at the first poll at which nothing holds it, so that a device that's leaving holds up only pages that were granted before it was blocked. tests/holding.tests compares each poll's lists with a model's.
+- That polls get no slower as held pages pile up, which test/stuck.stet times. The driver's memory behind a stuck device was only measured by hand.
 - That the plan is the cheapest by the caller's costs, compared with a search of all aligned ranges.
 - That the queued commands are bounded while the guard is stalled.
 - That small batches don't pile up in front of a slow guard or device. tests/pace.tests checks how long each page waits.

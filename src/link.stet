@@ -234,8 +234,10 @@ pub fn Link.watch(
   }
 
   claim if @state is :draining(_) and old @state is not :draining(_) {
-    @state == :draining(last_grant) and Guard.write_device(@device, none) called
+    Guard.write_device(@device, none) called
   }
+
+  claim @state == old @state or @state == :draining(last_grant) or @state is :active | :drained
 
   claim before Guard.write_device(device, entry) {
     device == old @device and (entry is none or entry == old @guest)
