@@ -69,7 +69,9 @@ test/scale.stet revokes 2^22 pages, with four devices for each guest. The times 
 | Shuffled | 33 ns | 0.02 |
 | Shuffled among 64 guests | 39 ns | 0.13 |
 
-The driver keeps 12 bytes for each page of memory. A poll looks only at the guests that have work, and at each of their devices. A page that a stuck device holds is set aside once, when nothing else holds it, and costs later polls nothing until one releases it. test/stuck.stet grants and revokes 2^20 pages behind a stuck device, in 14 ns each whether it holds no pages or 60,000.
+The driver keeps 12 bytes for each page of memory. A poll looks only at the guests that have work, and at each of their devices. A page that a stuck device holds is set aside once, by the first poll at which nothing else holds it. Such pages are kept in queues, whose number is bounded by the guest's devices, and only a poll at which a device drains looks at the front of each.
+
+test/stuck.stet grants and revokes 2^20 pages behind a stuck device, in 13 ns each whether it holds no pages or 60,000.
 
 ## What's proved
 The proofs are about the commands that the driver sends and the answers that it reads. They hold for any calls, at any times, and whatever the hardware answers. src/history.stet defines their terms.
