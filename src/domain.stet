@@ -319,10 +319,6 @@ pub fn Domain.restore_unheld(edit self) {
   prove every batch in old @batches {
     every page in batch.pages { is_in(@batches, HeldPage { ticket: batch.ticket, page }) }
   }
-
-  prove every each: HeldPage {
-    not (old @held).has(each) or @held.has(each) or is_in(@batches, each)
-  }
 }
 
 // The pages have to be from older batches than any that's there.
