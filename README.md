@@ -80,7 +80,7 @@ The proofs are about the commands that the driver sends and the answers that it 
 - `poll` reports a page only if the guard was sent a command to drop it after its entry was cleared, and has answered a later marker.
 - Each of the guest's devices was also sent such a command, after the guard's, and has answered a later marker. The three exceptions are a device that the guard has said is blocked and drained, one that was attached after the guard's command was queued, and one that was blocked before the page was granted and has stayed blocked.
 - A device is let in only for its own guest, and only after it has confirmed a total flush that was sent when it was attached. `detach` blocks it at once, and it's never let in while it's draining.
-- A timeout never counts as success. Only a unit's own register answers its markers, and the pages that a blocked device holds wait until the guard says that it has drained.
+- A timeout never counts as success. Only a unit's own register answers its markers, and a guest stops waiting for a device only when the guard says that it has drained, except for pages that were granted after it was blocked.
 
 **Commands and markers**
 - A plan's ranges cover every page of its batch, and there are no more ranges than pages. Queuing a plan for a cache queues all of it.

@@ -351,6 +351,21 @@ test "each device that's leaving is judged by when it was blocked" {
   }
 }
 
+test "a device doesn't hold the batches that it confirmed before it got stuck" {
+  var rig = Rig()
+  for page in [Page(1), 2] { rig.grant(0, page) }
+  rig.wedge(0, 1)
+  rig.detach(0)
+  rig.revoke(0, 1)
+  expect rig.run(1ms) == Report {}
+  rig.wedge(1, 2)
+  rig.detach(1)
+  rig.revoke(0, 2)
+  expect rig.run(1ms) == Report {}
+  expect rig.recover(0) == Report { reusable: released(0, [1]), events: [:detached(0)] }
+  expect rig.recover(1) == Report { reusable: released(0, [2]), events: [:detached(1)] }
+}
+
 test "a device that's attached again counts for a page that was granted while it was blocked" {
   var rig = Rig()
   rig.grant(0, 1)
