@@ -12,22 +12,24 @@ There are none. SPEC.md names no hardware, so guard.stet defines the unit. The o
 1. A page isn't called reusable until the guard has confirmed its invalidation, and each of the guest's devices has confirmed it too, or has been blocked and has drained, or was blocked before the page's present grant and hasn't been attached since. No page comes back while any device, stuck or not, could still reach it.
 2. The ranges that are invalidated cover every revoked page.
 3. Completion numbers are compared correctly when they wrap around. An old number never confirms new work.
-4. A timeout never counts as success.
-5. Every revoked page comes back exactly once, and can't be granted to anyone until it has.
-6. A guest's backlog is bounded, and so are the commands that wait for the guard. One guest's silent device doesn't hold up another guest.
+4. A timeout never counts as success, and never ends a shutdown.
+5. Every revoked page comes back exactly once, whether the caller or a shutdown revoked it, and can't be granted to anyone until it has.
+6. A guest's backlog never exceeds `max_backlog`, even during a shutdown, and the commands that wait for the guard are bounded. One guest's silent device doesn't hold up another guest.
 7. A batch costs no more than a total flush, and never needs more invalidations for each cache than it has pages.
 8. A device can use a page only as its guest was granted it, and brings no permission from an earlier guest.
 9. Small batches don't pile up in front of slow hardware. However earlier pages were spaced, a page waits about as long as they would take in full batches.
 10. A device that's leaving holds up only pages that were granted before it was blocked. A held page holds up no other, and a page comes back at the first poll at which nothing holds it.
-11. A poll gets no slower as held pages pile up, except for one that releases them. The driver's memory is bounded, however long a device is stuck.
+11. A poll gets no slower as held pages pile up, except for one that releases them. The driver's memory is bounded, however long a device is stuck and however often pages are granted and revoked.
+12. Once `:shut_down` is reported, the guest has no page and no device, and a new guest with its number can reach nothing of the old one's. It's reported once, at the first poll after which that's so, and the driver isn't idle before then.
+13. `shut_down` and `owned` take no longer for a guest with many pages. A shutdown's work grows only with the guest's present pages and devices, and is spread evenly over its polls.
 
 ## Other rules
 - The pages of one batch that come back at the same poll make one list, in ascending order. A guest's lists are oldest batch first, and none is empty.
-- A device is blocked at the `detach` call, or at the poll that reports `:timed_out`. Only the order of the calls counts, with or without a poll between them, and each device that's leaving is judged by its own moment.
+- A device is blocked at the `detach` or `shut_down` call, or at the poll that reports `:timed_out`. Only the order of the calls counts, with or without a poll between them, and each device that's leaving is judged by its own moment.
 - A page that was granted before that moment waits for the device whether or not the device used it, unless the device had already confirmed its batch.
 - A device that's attached again counts for every page, even one that was granted while it was blocked.
 - If `max_backlog` is less than `batch_size`, a batch is full at `max_backlog` pages.
-- A guest's next batch isn't sent until the guard has confirmed its last, even if it's due. So a batch can be larger than `batch_size`.
+- A guest's next batch isn't sent until the guard has confirmed its last, even if it's due or the guest is shutting down. So a batch can be larger than `batch_size`.
 - A batch that isn't full also waits past `max_delay` while one of the guest's devices has two markers to answer, until that device answers or is blocked.
 - `max_delay` and `timeout` count from the first poll that sees the wait. A device's time starts only when the guard has passed on its marker, and starts again at each answer.
 - The guard's time starts again whenever it fetches a command or confirms a marker.
@@ -35,6 +37,11 @@ There are none. SPEC.md names no hardware, so guard.stet defines the unit. The o
 - A device that's being attached holds up its guest's new batches but not those already sent, and can time out, like any other.
 - `:detached` also waits until the guard has passed on the device's outstanding commands.
 - `:stuck` and `:guard_stalled` are reported once for each wait.
-- Detaching a device that's already draining does nothing, and doesn't move the moment that it was blocked.
+- Detaching a device that's already draining, or shutting its guest down, does nothing to it, and doesn't move the moment that it was blocked.
 - When ranges and a total flush cost the same, the ranges are sent.
 - To change a page's access, revoke it and grant it again.
+- During a shutdown, each poll first releases what it can, and then revokes as many of the guest's pages as the backlog has room for, newest grant first. It does so even while the guard has the last batch. Pages that don't fit stay granted.
+- A shutdown's batch includes the pages that the caller had revoked and that weren't sent yet, and never waits for `batch_size` or `max_delay`.
+- `:guest_shutting_down` comes before any refusal about the page or the device.
+- `:shut_down` follows the guest's other events, and may share a report with its last pages.
+- A device that's still being attached when its guest is shut down never gets `:attached`.
