@@ -172,6 +172,7 @@ fn World.grant(edit self, guest: Guest, page: Page, access: Access) {
 fn World.revoke(edit self, guest: Guest, page: Page) {
   backlog = @pages.count(known => known == :revoked(guest))
   expect @driver.backlog(guest) == backlog
+  expect @driver.owned(guest) == backlog + @pages.count(known => known == :granted(guest))
   with Guard = edit @hardware {
     if @pages[page] != :granted(guest) {
       expect @driver.revoke(guest, page) fails :page_not_granted(_)
