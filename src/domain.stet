@@ -24,6 +24,7 @@ pub type Domain {
   // What's left of older batches, which waits for devices that are leaving.
   held: Held = Held(),
   pub readonly backlog: Size = 0,
+  pub readonly is_shutting_down: Bool = false,
 }
   claim @backlog == @collected.size + @batches.map(batch => batch.pages.size).sum() + @held.size()
   // No device has two links.
@@ -125,7 +126,7 @@ pub fn Domain.is_idle(self) -> Bool {
     every page: Page { @times_waiting(page) == 0 }
   }
 
-  @backlog == 0 and @links.all(link => link.is_idle())
+  @backlog == 0 and not @is_shutting_down and @links.all(link => link.is_idle())
 }
 
 pub fn Domain.add_link(edit self, take link: Link) {
@@ -143,6 +144,14 @@ pub fn Domain.block(edit self, device: Device, last_grant: GrantNumber) {
 
   link.block(last_grant)
 }
+
+// Blocks every device. One that's already leaving keeps its own moment.
+pub fn Domain.start_shutdown(edit self, last_grant: GrantNumber) {
+  for edit link in @links { link.block(last_grant) }
+  @is_shutting_down = true
+}
+
+pub fn Domain.end_shutdown(edit self) { @is_shutting_down = false }
 
 pub fn Domain.watch_links(
   edit self,

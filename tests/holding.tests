@@ -70,7 +70,7 @@ fn Model.note_event(edit self, event: Event) {
       for edit batch in @batches { _ = batch.waits.swap_remove(device) }
       for edit devices in @missed_by { _ = devices.swap_remove(device) }
     }
-    :attached(_) | :stuck(_) | :guard_stalled => {}
+    :attached(_) | :stuck(_) | :guard_stalled | :shut_down(_) => {}
   }
 }
 

@@ -243,6 +243,7 @@ fn World.note(edit self, event: Event) {
       @devices[Int(device)] = :vacant
     }
     :guard_stalled => {}
+    :shut_down(_) => panic("a guest was shut down unasked")
   }
 }
 
