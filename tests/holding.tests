@@ -30,12 +30,17 @@ type SentBatch {
   waits: Map<Device, u32?>,
 }
 
+fn SentBatch.is_confirmed(self) -> Bool {
+  @guard_marker is some(number) and number <= Guard.guard_completion()
+}
+
 type Model {
   pages: List<Known> = List.filled(page_count, Known.free),
   // For each page, the devices that have been blocked since before its present grant.
   missed_by: List<Set<Device>> = List.filled(page_count, Set<Device>()),
   devices: List<Status> = List.filled(device_count, Status.vacant),
   batches: List<SentBatch> = [],
+  shutting_down: Set<Guest> = Set(),
 }
 
 fn all_devices() -> List<Device> { List.filled_by(device_count, index => Device(u16(index))) }
@@ -70,7 +75,8 @@ fn Model.note_event(edit self, event: Event) {
       for edit batch in @batches { _ = batch.waits.swap_remove(device) }
       for edit devices in @missed_by { _ = devices.swap_remove(device) }
     }
-    :attached(_) | :stuck(_) | :guard_stalled | :shut_down(_) => {}
+    :shut_down(guest) => _ = @shutting_down.swap_remove(guest)
+    :attached(_) | :stuck(_) | :guard_stalled => {}
   }
 }
 
@@ -78,7 +84,7 @@ fn Model.note_event(edit self, event: Event) {
 fn Model.release(edit self) -> List<Reusable> {
   var lists = List<Reusable>()
   for edit batch in @batches {
-    if not (batch.guard_marker is some(number) and number <= Guard.guard_completion()) { continue }
+    if not batch.is_confirmed() { continue }
     pages = batch.pages.filter(page => @missed_by[page].has_all(Set.of(batch.waits.keys())))
     for page in pages { @pages[page] = :free }
     batch.pages.retain(page => not pages.has(page))
@@ -87,6 +93,19 @@ fn Model.release(edit self) -> List<Reusable> {
 
   @batches.retain(batch => not batch.pages.is_empty())
   lists
+}
+
+// The backlog never fills here, so a poll revokes all the pages of a guest that's shutting down.
+// Returns the guests that have to be sent a batch now.
+fn Model.revoke_for_shutdowns(edit self) -> List<Guest> {
+  for edit known in @pages {
+    if known is :granted(guest) and @shutting_down.has(guest) { known = :collected(guest) }
+  }
+
+  @shutting_down.keys().filter(
+    guest => @pages.has(:collected(guest))
+      and @batches.all(batch => { batch.guest != guest or batch.is_confirmed() })
+  )
 }
 
 // A batch runs from its first command for the guard's cache to the guard's next marker.
@@ -123,15 +142,15 @@ fn World.take_random_step(edit self) {
   device = Device(u16(@rng.below(device_count)))
   page = u32(@rng.below(page_count))
   match @rng.below(100) {
-    0..=24 => if @model.pages[page] == :free {
+    0..=24 => if @model.pages[page] == :free and not @model.shutting_down.has(guest) {
       with Guard = edit @unit { @driver.grant(guest, page, :read_write) }
       @model.grant(guest, page)
     }
-    25..=49 => if @model.pages[page] is :granted(owner) {
+    25..=49 => if @model.pages[page] is :granted(owner) and not @model.shutting_down.has(owner) {
       with Guard = edit @unit { @driver.revoke(owner, page) }
       @model.pages[page] = :collected(owner)
     }
-    50..=59 => if @model.devices[Int(device)] == :vacant {
+    50..=59 => if @model.devices[Int(device)] == :vacant and not @model.shutting_down.has(guest) {
       @unit.set_health(device, :working)
       @driver.attach(guest, device)
       @model.devices[Int(device)] = :attached(guest)
@@ -156,6 +175,14 @@ fn World.detach(edit self, device: Device) {
   @model.block(device)
 }
 
+fn World.shut_down(edit self, guest: Guest) {
+  with Guard = edit @unit { @driver.shut_down(guest) }
+  _ = @model.shutting_down.add(guest)
+  for device in all_devices() {
+    if @model.devices[Int(device)] == :attached(guest) { @model.block(device) }
+  }
+}
+
 fn World.poll(edit self) {
   @now += 10us
   with Guard = edit @unit { @model.read_answers() }
@@ -168,15 +195,17 @@ fn World.poll(edit self) {
     == expected.sorted_by(list => Int(list.guest))
   for list in report.reusable { expect not list.pages.any(page => @unit.is_reachable(page)) }
 
+  due = with Guard = edit @unit { @model.revoke_for_shutdowns() }
   calls = Guard.write_slot.calls
   for call in calls[@commands_read..] {
     @model.note_command(Command.decode(call.args.word) else panic("the driver wrote no command"))
   }
 
   @commands_read = calls.size
+  for guest in due { expect not @model.pages.has(:collected(guest)) }
 }
 
-test "a page comes back at the first poll at which nothing holds it" (seed: Int) {
+fn World.new(seed: Int) -> World {
   var rng = random.new(seed)
   options = Options {
     batch_size: 1 + rng.below(8),
@@ -186,6 +215,18 @@ test "a page comes back at the first poll at which nothing holds it" (seed: Int)
 
   var unit = Simulator(geometry)
   driver = with Guard = edit unit { Driver(options) }
-  var world = World { unit, driver, rng, now: Clock.monotonic() }
+  World { unit, driver, rng, now: Clock.monotonic() }
+}
+
+test "a page comes back at the first poll at which nothing holds it" (seed: Int) {
+  var world = World(seed)
   for _ in 0..2000 { world.take_random_step() }
+}
+
+test "so does a shutdown's page, whose batch waits only for the guard" (seed: Int) {
+  var world = World(seed)
+  for _ in 0..2000 {
+    world.take_random_step()
+    if world.rng.below(150) == 0 { world.shut_down(Guest(u16(world.rng.below(guest_count)))) }
+  }
 }

@@ -74,7 +74,14 @@ RestlessUnit is Guard {
 
 // What the caller knows of a page and of a device, from its own calls and the driver's reports.
 type Known = free | granted(Guest) | revoked(Guest)
-type Status = vacant | joining(Guest) | active(Guest) | leaving
+type Status = vacant | joining(Guest) | active(Guest) | leaving(Guest)
+
+fn Status.guest(self) -> Guest? {
+  match self {
+    :vacant => none
+    :joining(guest) | :active(guest) | :leaving(guest) => guest
+  }
+}
 
 type World {
   hardware: RestlessUnit,
@@ -84,8 +91,12 @@ type World {
   pages: List<Known>,
   // The access that each page was last granted with.
   accesses: List<Access> = List.filled(page_count, Access.read_only),
+  // Every page that has been granted, in the order of their latest grants.
+  grant_order: List<Page> = [],
   devices: List<Status> = List.filled(device_count, Status.vacant),
+  shutting_down: Set<Guest> = Set(),
   released_count: Int = 0,
+  shutdown_count: Int = 0,
 }
 
 fn World.new(seed: Int) -> World {
@@ -159,24 +170,42 @@ fn World.probe(edit self, device: Device, page: Page, access: Access) {
 
 fn World.grant(edit self, guest: Guest, page: Page, access: Access) {
   with Guard = edit @hardware {
-    if @pages[page] == :free {
+    if @shutting_down.has(guest) {
+      expect @driver.grant(guest, page, access) fails :guest_shutting_down(_)
+    } else if @pages[page] == :free {
       @driver.grant(guest, page, access)
       @pages[page] = :granted(guest)
       @accesses[page] = access
+      @grant_order.retain(other => other != page)
+      @grant_order.push(page)
     } else {
       expect @driver.grant(guest, page, access) fails :page_in_use(_)
     }
   }
 }
 
+fn World.backlog(self, guest: Guest) -> Int { @pages.count(known => known == :revoked(guest)) }
+
+fn World.owned(self, guest: Guest) -> Int {
+  @backlog(guest) + @pages.count(known => known == :granted(guest))
+}
+
+fn World.has_nothing(self, guest: Guest) -> Bool {
+  @owned(guest) == 0 and not @devices.any(status => status.guest() == guest)
+}
+
+fn World.check_counts(self, guest: Guest) {
+  expect @driver.backlog(guest) == @backlog(guest) and @driver.owned(guest) == @owned(guest)
+}
+
 fn World.revoke(edit self, guest: Guest, page: Page) {
-  backlog = @pages.count(known => known == :revoked(guest))
-  expect @driver.backlog(guest) == backlog
-  expect @driver.owned(guest) == backlog + @pages.count(known => known == :granted(guest))
+  @check_counts(guest)
   with Guard = edit @hardware {
-    if @pages[page] != :granted(guest) {
+    if @shutting_down.has(guest) {
+      expect @driver.revoke(guest, page) fails :guest_shutting_down(_)
+    } else if @pages[page] != :granted(guest) {
       expect @driver.revoke(guest, page) fails :page_not_granted(_)
-    } else if backlog == @max_backlog {
+    } else if @driver.backlog(guest) == @max_backlog {
       expect @driver.revoke(guest, page) fails :backlog_full(_)
     } else {
       @driver.revoke(guest, page)
@@ -186,7 +215,9 @@ fn World.revoke(edit self, guest: Guest, page: Page) {
 }
 
 fn World.attach(edit self, guest: Guest, device: Device) {
-  if @devices[Int(device)] != :vacant {
+  if @shutting_down.has(guest) {
+    expect @driver.attach(guest, device) fails :guest_shutting_down(_)
+  } else if @devices[Int(device)] != :vacant {
     expect @driver.attach(guest, device) fails :device_in_use(_)
   } else {
     @driver.attach(guest, device)
@@ -196,13 +227,23 @@ fn World.attach(edit self, guest: Guest, device: Device) {
 
 fn World.detach(edit self, device: Device) {
   with Guard = edit @hardware {
-    if @devices[Int(device)] != :vacant {
+    if @devices[Int(device)].guest() is some(guest) {
       @driver.detach(device)
-      @devices[Int(device)] = :leaving
+      @devices[Int(device)] = :leaving(guest)
     } else {
       expect @driver.detach(device) fails :device_not_attached(_)
     }
   }
+}
+
+fn World.shut_down(edit self, guest: Guest) {
+  with Guard = edit @hardware { @driver.shut_down(guest) }
+  _ = @shutting_down.add(guest)
+  for edit status in @devices {
+    if status.guest() == guest { status = :leaving(guest) }
+  }
+
+  @check_counts(guest)
 }
 
 fn World.poll(edit self) {
@@ -218,6 +259,16 @@ fn World.poll(edit self) {
   }
 
   for event in report.events { @note(event) }
+  for guest in @shutting_down.keys() {
+    expect not @has_nothing(guest) and not @driver.is_idle()
+    for page in reverse @grant_order {
+      if @pages[page] == :granted(guest) and @backlog(guest) < @max_backlog {
+        @pages[page] = :revoked(guest)
+      }
+    }
+
+    @check_counts(guest)
+  }
 
   // This covers the pages from earlier reports too, which mustn't become reachable again.
   for page, known in @pages {
@@ -233,22 +284,28 @@ fn World.note(edit self, event: Event) {
       @devices[Int(device)] = :active(guest)
     }
     :timed_out(device) => {
-      expect @devices[Int(device)] is :joining(_) | :active(_)
-      @devices[Int(device)] = :leaving
+      :joining(guest) | :active(guest) =
+        @devices[Int(device)] else panic("a device timed out that had nothing to answer")
+
+      @devices[Int(device)] = :leaving(guest)
     }
-    :stuck(device) => expect @devices[Int(device)] == :leaving
+    :stuck(device) => expect @devices[Int(device)] is :leaving(_)
     :detached(device) => {
-      expect @devices[Int(device)] == :leaving
+      expect @devices[Int(device)] is :leaving(_)
       with Guard = edit @hardware.unit { expect Guard.is_drained(device) }
       @devices[Int(device)] = :vacant
     }
     :guard_stalled => {}
-    :shut_down(_) => panic("a guest was shut down unasked")
+    :shut_down(guest) => {
+      expect @shutting_down.has(guest) and @has_nothing(guest)
+      _ = @shutting_down.swap_remove(guest)
+      @shutdown_count += 1
+    }
   }
 }
 
-// Once the guard runs and no device is wedged, every page has to come back, even if some devices
-// never answer again.
+// Once the guard runs and no device is wedged, every page has to come back and every shutdown has
+// to end, even if some devices never answer again.
 fn World.finish(edit self) {
   @hardware.unit.is_stalled = false
   for index in 0..device_count {
@@ -262,7 +319,7 @@ fn World.finish(edit self) {
   }
 
   expect @driver.is_idle() and not @pages.any(known => known is :revoked(_))
-  expect @devices.all(status => status is :vacant | :active(_))
+  expect @devices.all(status => status is :vacant | :active(_)) and @shutting_down.is_empty()
 }
 
 fn run(seed: Int, steps: Int) -> Int {
@@ -279,4 +336,25 @@ test "no page is reusable while it's reachable, and each comes back once" (seed:
 test "long runs are safe too, and release plenty of pages" {
   set_time_limit(120s)
   expect run(each(0..20), 10_000) >= 20
+}
+
+// Returns how many shutdowns there were.
+fn run_with_shutdowns(seed: Int, steps: Int) -> Int {
+  var world = World(seed)
+  for _ in 0..steps {
+    world.take_random_step()
+    if world.below(100) == 0 { world.shut_down(Guest(u16(world.below(guest_count)))) }
+  }
+
+  world.finish()
+  world.shutdown_count
+}
+
+test "a shutdown takes back all that a guest has, and the next guest gets none of it" (seed: Int) {
+  _ = run_with_shutdowns(seed, 1000)
+}
+
+test "a guest's number can be shut down and used again many times" {
+  set_time_limit(120s)
+  expect run_with_shutdowns(each(0..10), 10_000) >= 10
 }
