@@ -1,0 +1,166 @@
+// Shuts down a guest with 16 GiB of scattered 4 KiB pages, and then a small guest many times over.
+// It prints the times, and panics if a report is wrong, if the work is uneven, or if it depends on
+// anything but the guest's present pages.
+import random
+import revoke { Device, Driver, Guest, Page, Report, Reusable }
+import ../guard { Geometry, Guard }
+import ../simulator { Simulator }
+
+const host_pages = 1 << 24
+const large_guest_pages = 1 << 22
+const max_backlog = 65_536
+const rounds = 10_000
+
+type Rig { unit: Simulator, driver: Driver, now: MonotonicTime }
+
+// Guest 0 has devices 0 and 1, and guest 1 has device 2.
+fn Rig.new(pages: Int) -> Rig {
+  var unit = Simulator(Geometry { pages, guests: 2, devices: 4, ring_slots: 4096 })
+  driver = with Guard = edit unit { Driver() }
+  var rig = Rig { unit, driver, now: Clock.monotonic() }
+  for index in 0..3 { rig.driver.attach(Guest(u16(index / 2)), Device(u16(index))) }
+  while not rig.driver.is_idle() { _ = rig.step() }
+  rig
+}
+
+fn Rig.step(edit self) -> Report {
+  @now += 10us
+  @unit.settle()
+  with Guard = edit @unit { @driver.poll(@now) }
+}
+
+fn Rig.grant(edit self, guest: Guest, pages: [Page]) {
+  with Guard = edit @unit {
+    for page in pages { @driver.grant(guest, page, :read_write) }
+  }
+}
+
+fn Rig.revoke(edit self, guest: Guest, pages: [Page]) {
+  with Guard = edit @unit {
+    for page in pages { @driver.revoke(guest, page) }
+  }
+}
+
+fn Rig.shut_down(edit self, guest: Guest) {
+  with Guard = edit @unit { @driver.shut_down(guest) }
+}
+
+fn microseconds_since(start: MonotonicTime) -> F64 {
+  (Clock.monotonic() - start).float_seconds() * 1e6
+}
+
+// The call's time and each step's, in microseconds.
+data Times { call: F64, steps: List<F64> }
+
+// If there's a `bystander`, guest 1 revokes that page just before the first step.
+fn time_large_shutdown(pages: [Page], bystander: Page?) -> Times {
+  var rig = Rig(host_pages)
+  rig.grant(0, pages)
+  if bystander is some(page) { rig.grant(1, [page]) }
+  commands_before = rig.unit.commands_run
+  call_start = Clock.monotonic()
+  rig.shut_down(0)
+  var times = Times { call: microseconds_since(call_start), steps: [] }
+  if bystander is some(page) { rig.revoke(1, [page]) }
+
+  for step in 1..=65 {
+    start = Clock.monotonic()
+    report = rig.step()
+    times.steps.push(microseconds_since(start))
+
+    var expected = Report {}
+    if step == 1 {
+      expected.events = [:detached(0), :detached(1)]
+    } else {
+      end = pages.size - (step - 2) * max_backlog
+      expected.reusable.push(Reusable { guest: 0, pages: pages[end - max_backlog..end].sorted() })
+    }
+
+    if step == 12 and bystander is some(page) {
+      expected.reusable.push(Reusable { guest: 1, pages: [page] })
+    }
+
+    if step == 65 { expected.events = [:shut_down(0)] }
+    if report != expected { panic("a step of the large shutdown had the wrong report") }
+  }
+
+  // The bystander takes a range and a marker for each of two caches.
+  commands = if bystander is none { 128 } else { 132 }
+  if rig.unit.commands_run - commands_before != commands { panic("the commands were wrong") }
+  if not rig.driver.is_idle() { panic("the driver isn't idle") }
+  times
+}
+
+// Each time is the best of several runs, which leaves out the machine's own pauses.
+fn check_large_shutdown(shuffled: [Page]) {
+  pages = shuffled[..large_guest_pages]
+  var best = time_large_shutdown(pages, bystander: shuffled[large_guest_pages])
+  for _ in 0..2 {
+    times = time_large_shutdown(pages, bystander: none)
+    best.call = min(best.call, times.call)
+    for at, edit time in best.steps { time = min(time, times.steps[at]) }
+  }
+
+  mean = best.steps.sum() / F64(best.steps.size)
+  slowest = best.steps.max() else panic("there are steps")
+  nanoseconds = best.steps.sum() * 1e3 / F64(pages.size)
+  Console.print(
+    "a large guest: {best.call.to_fixed(1)} us for the call, {nanoseconds.to_fixed(1)} ns a page"
+  )
+  Console.print("its polls: {mean.to_fixed(0)} us on average, and {slowest.to_fixed(0)} at most")
+
+  // Just reading the guest's pages would take milliseconds.
+  if best.call > 100.0 { panic("the call's time depends on the guest's pages") }
+  if slowest > 3.0 * mean { panic("the work isn't spread evenly") }
+}
+
+// Grants guest 0 a hundred pages and shuts it down, over and over.
+fn Rig.microseconds_a_round(edit self, pages: [Page]) -> F64 {
+  expected = Report {
+    reusable: [Reusable { guest: 0, pages: pages.sorted() }],
+    events: [:shut_down(0)],
+  }
+
+  start = Clock.monotonic()
+  for _ in 0..rounds {
+    @grant(0, pages)
+    @shut_down(0)
+    first = @step()
+    if not first.reusable.is_empty() or first.events.has(:shut_down(0)) or @step() != expected {
+      panic("a round had the wrong reports")
+    }
+  }
+
+  microseconds_since(start) / F64(rounds)
+}
+
+fn check_small_shutdowns(shuffled: [Page]) {
+  pages = List.filled_by(100, at => u32(at * 40))
+  others = shuffled.filter(page => page >= 4096)
+  var small = Rig(4096), large = Rig(host_pages)
+  large.grant(1, others[..host_pages / 2])
+  earlier = others[host_pages / 2..][..large_guest_pages]
+  large.grant(0, earlier)
+  for chunk in earlier.chunks(max_backlog) {
+    large.revoke(0, chunk)
+    while not large.driver.is_idle() { _ = large.step() }
+  }
+
+  var on_small = F64.infinity(), on_large = F64.infinity()
+  for _ in 0..5 {
+    on_small = min(on_small, small.microseconds_a_round(pages))
+    on_large = min(on_large, large.microseconds_a_round(pages))
+  }
+
+  Console.print(
+    "a small guest: {on_small.to_fixed(2)} us, and {on_large.to_fixed(2)} on a large host"
+  )
+  if on_large > 3.0 * on_small { panic("a shutdown's time depends on the host or the past") }
+}
+
+fn main() {
+  var pages = List.filled_by(host_pages, at => u32(at)), rng = random.new(1)
+  rng.shuffle(edit pages)
+  check_large_shutdown(pages)
+  check_small_shutdowns(pages)
+}
