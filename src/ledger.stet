@@ -8,7 +8,7 @@ import ../guard { Guest, Page }
 data Neighbors { older: Page = 0, newer: Page = 0 }
 
 // `newest` means nothing if there are no pages. `cursor` is the next page of a walk.
-data Chain { size: Size = 0, newest: Page = 0, cursor: Page? = none }
+data Chain { size: Int = 0, newest: Page = 0, cursor: Page? = none }
 
 pub type Ledger { neighbors: List<Neighbors>, chains: List<Chain> }
 
@@ -21,9 +21,13 @@ pub fn Ledger.size(self, guest: Guest) -> Size { @chains[Int(guest)].size }
 // Makes a page that nobody owns the guest's newest.
 pub fn Ledger.add(edit self, guest: Guest, page: Page) {
   edit chain = @chains[Int(guest)]
-  older = if chain.size == 0 { page } else { chain.newest }
-  @neighbors[older].newer = page
-  @neighbors[page].older = older
+  if chain.size == 0 {
+    @neighbors[page].older = page
+  } else {
+    @neighbors[page].older = chain.newest
+    @neighbors[chain.newest].newer = page
+  }
+
   chain.newest = page
   chain.size += 1
 }

@@ -1,6 +1,6 @@
-// Takes 16 GiB of 4 KiB pages back from guests with four devices each, in several orders. It prints
-// the time and the commands for each page, and panics if a page is lost or the commands are too
-// many. The time includes the simulator's, whose caches are empty here.
+// Grants 16 GiB of 4 KiB pages to guests with four devices each and takes them back, in several
+// orders. It prints the times and the commands for each page, and panics if a page is lost or the
+// commands are too many. The times include the simulator's, whose caches are empty here.
 import random
 import revoke { Device, Driver, Guest, Page }
 import ../guard { Geometry, Guard }
@@ -21,7 +21,18 @@ fn poll(edit driver: Driver, edit unit: Simulator, edit now: MonotonicTime) -> I
   report.reusable.sum(batch => batch.pages.size)
 }
 
-fn measure(name: Str, pages: [Page], guests: Int, max_commands_per_page: F64) {
+fn nanoseconds_a_page(start: MonotonicTime) -> Text {
+  ((Clock.monotonic() - start).float_seconds() * 1e9 / F64(page_count)).to_fixed(1)
+}
+
+// The pages are granted in the order that they're revoked, unless there's a `grant_order`.
+fn measure(
+  name: Str,
+  pages: [Page],
+  guests: Int,
+  max_commands_per_page: F64,
+  grant_order: [Page]? = none,
+) {
   devices = guests * devices_each
   var unit = Simulator(
     Geometry { pages: page_count, guests, devices, ring_slots: 4096 },
@@ -35,10 +46,12 @@ fn measure(name: Str, pages: [Page], guests: Int, max_commands_per_page: F64) {
   }
 
   while not driver.is_idle() { _ = poll(edit driver, edit unit, edit now) }
+  grant_start = Clock.monotonic()
   with Guard = edit unit {
-    for page in pages { driver.grant(owner(page, guests), page, :read_write) }
+    for page in grant_order else pages { driver.grant(owner(page, guests), page, :read_write) }
   }
 
+  to_grant = nanoseconds_a_page(grant_start)
   start = Clock.monotonic()
   commands_before = unit.commands_run
   var released = 0
@@ -51,9 +64,9 @@ fn measure(name: Str, pages: [Page], guests: Int, max_commands_per_page: F64) {
   }
 
   while not driver.is_idle() { released += poll(edit driver, edit unit, edit now) }
-  nanoseconds = (Clock.monotonic() - start).float_seconds() * 1e9 / F64(pages.size)
+  to_revoke = nanoseconds_a_page(start)
   commands = F64(unit.commands_run - commands_before) / F64(pages.size)
-  Console.print("{name}: {nanoseconds.to_fixed(1)} ns and {commands.to_fixed(3)} commands a page")
+  Console.print("{name}: {to_grant} + {to_revoke} ns and {commands.to_fixed(3)} commands a page")
   if released != pages.size { panic("the wrong number of pages came back") }
   if commands > max_commands_per_page { panic("too many commands") }
 }
@@ -69,4 +82,9 @@ fn main() {
   rng.shuffle(edit pages)
   measure("shuffled", pages, 1, 0.02)
   measure("shuffled among 64 guests", pages, 64, 0.15)
+
+  // A page's neighbors in its guest's list are far from the pages that are revoked with it.
+  in_order = pages.sorted()
+  measure("granted in order, revoked shuffled", pages, 1, 0.02, grant_order: in_order)
+  measure("granted shuffled, revoked in order", in_order, 1, 0.02, grant_order: pages)
 }
