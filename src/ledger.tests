@@ -1,5 +1,11 @@
 import random
 
+fn Ledger.walk(edit self, guest: Guest) -> Page? {
+  page = @peek(guest)
+  @advance(guest)
+  page
+}
+
 fn Ledger.rest_of_walk(edit self, guest: Guest) -> List<Page> {
   var pages = List<Page>()
   while @walk(guest) is some(page) { pages.push(page) }
@@ -9,8 +15,8 @@ fn Ledger.rest_of_walk(edit self, guest: Guest) -> List<Page> {
 test "a walk goes from the newest page to the oldest, and leaves out any that's removed" {
   pages: List<Page> = [3, 0, 7, 5]
   var ledger = Ledger(pages: 8, guests: 2)
-  for page in pages { ledger.add(0, page) }
-  ledger.add(1, 4)
+  for at, page in pages { ledger.add(0, page, proof_only(GrantNumber(at + 1))) }
+  ledger.add(1, 4, proof_only(GrantNumber(5)))
   ledger.start_walk(0)
   removed = each(pages)
   ledger.remove(0, removed)
@@ -21,13 +27,13 @@ test "a walk goes from the newest page to the oldest, and leaves out any that's 
 test "it matches a plain list for each guest" (seed: Int) {
   var rng = random.new(seed), ledger = Ledger(pages: 8, guests: 2)
   var owned = List.filled(2, List<Page>()), unwalked = List.filled(2, List<Page>())
-  for _ in 0..500 {
+  for step in 1..=500 {
     index = rng.below(2)
     guest = Guest(u16(index))
     page = u32(rng.below(8))
     match rng.below(8) {
       0..=2 => if not owned.any(pages => pages.has(page)) {
-        ledger.add(guest, page)
+        ledger.add(guest, page, proof_only(GrantNumber(step)))
         owned[index].push(page)
       }
       3..=5 => if owned[index].has(page) {

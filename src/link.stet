@@ -245,6 +245,7 @@ pub fn Link.watch(
         and marker.count <= @markers.confirmed)
   }
 
+  claim result is not some(:shut_down(_))
   claim if (old self).is_leaving() { @is_leaving() and Guard.write_device never called }
   claim never uses Guard except [Guard.device_completion, Guard.is_drained, Guard.write_device]
 
