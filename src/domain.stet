@@ -209,14 +209,16 @@ pub fn Domain.watch_links(
   }
 }
 
-// A batch stops waiting for a device that has no link, so only a drained one may be removed.
-pub fn Domain.remove_drained_link(edit self) -> Link? {
+// A batch stops waiting for a device that has no link, so only a drained one may be removed. The
+// search starts at `at` and leaves it where it stopped, so that removing them all takes one pass.
+pub fn Domain.remove_drained_link(edit self, edit at: Size) -> Link? {
   claim if result is some(link) { link.state == :drained } else { identical(self, old self) }
   claim every link in old @links {
     link.state == :drained or any kept in @links { identical(kept, link) }
   }
 
-  @links.swap_remove(try @links.find_where(link => link.state == :drained))
+  at += try @links[at..].find_where(link => link.state == :drained)
+  @links.swap_remove(at)
 }
 
 // The page has to be out of the table already, or a cache could fetch it again.

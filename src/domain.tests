@@ -53,10 +53,10 @@ test "a batch waits for the guard and for every device" {
 }
 
 test "a blocked device's link stays until it has drained" {
-  var domain = Domain(0), ring = Ring(32), events = List<Event>()
+  var domain = Domain(0), ring = Ring(32), events = List<Event>(), at: Size = 0
   domain.add_link(Link.join(1, 0, Completions(0), edit ring))
   domain.block(1, 0)
-  expect domain.remove_drained_link() is none
+  expect domain.remove_drained_link(edit at) is none
   domain.watch_links(ring.last_issued(), 0, Clock.monotonic(), 1ms, edit events)
-  expect domain.remove_drained_link()?.device == 1 and events == [:detached(1)]
+  expect domain.remove_drained_link(edit at)?.device == 1 and events == [:detached(1)]
 }

@@ -1,6 +1,6 @@
-// Shuts down a guest with 16 GiB of scattered 4 KiB pages, and then a small guest many times over.
-// It prints the times, and panics if a report is wrong, if the work is uneven, or if it depends on
-// anything but the guest's present pages.
+// Shuts down a guest with 16 GiB of scattered 4 KiB pages, a small guest many times over, and one
+// with the most devices. It prints the times, and panics if a report is wrong, if the work is
+// uneven, or if it depends on anything but the guest's present pages and devices.
 import random
 import revoke { Device, Driver, Guest, Page, Report, Reusable }
 import ../guard { Geometry, Guard }
@@ -10,6 +10,7 @@ const host_pages = 1 << 24
 const large_guest_pages = 1 << 22
 const max_backlog = 65_536
 const rounds = 10_000
+const most_devices = 1 << 16
 
 type Rig { unit: Simulator, driver: Driver, now: MonotonicTime }
 
@@ -158,9 +159,44 @@ fn check_small_shutdowns(shuffled: [Page]) {
   if on_large > 3.0 * on_small { panic("a shutdown's time depends on the host or the past") }
 }
 
+// The call and the first step, which detaches all but the first `stuck_count` devices.
+fn microseconds_with_most_devices(stuck_count: Int) -> F64 {
+  var unit = Simulator(Geometry { pages: 1, guests: 1, devices: most_devices, ring_slots: 1 << 18 })
+  driver = with Guard = edit unit { Driver() }
+  var rig = Rig { unit, driver, now: Clock.monotonic() }
+  for index in 0..most_devices { rig.driver.attach(0, Device(u16(index))) }
+  while not rig.driver.is_idle() { _ = rig.step() }
+  rig.grant(0, [0])
+  for index in 0..stuck_count {
+    device = Device(u16(index))
+    if not rig.unit.start_transfer(device, 0, :read_write) { panic("the transfer was refused") }
+    rig.unit.set_health(device, :wedged)
+  }
+
+  start = Clock.monotonic()
+  rig.shut_down(0)
+  if rig.step().events.size != most_devices - stuck_count { panic("the events were wrong") }
+  microseconds_since(start)
+}
+
+// Searching past the stuck devices for each one that has drained would be hundreds of times slower.
+fn check_most_devices() {
+  var working = F64.infinity(), half_stuck = F64.infinity()
+  for _ in 0..3 {
+    working = min(working, microseconds_with_most_devices(0))
+    half_stuck = min(half_stuck, microseconds_with_most_devices(most_devices / 2))
+  }
+
+  Console.print(
+    "the most devices: {working.to_fixed(0)} us, and {half_stuck.to_fixed(0)} with half stuck"
+  )
+  if half_stuck > 5.0 * working { panic("stuck devices slow a shutdown") }
+}
+
 fn main() {
   var pages = List.filled_by(host_pages, at => u32(at)), rng = random.new(1)
   rng.shuffle(edit pages)
   check_large_shutdown(pages)
   check_small_shutdowns(pages)
+  check_most_devices()
 }
