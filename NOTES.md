@@ -1,7 +1,9 @@
 # Notes
 
 ## Open questions
-There are none. SPEC.md names no hardware, so guard.stet defines the unit. The owner has decided these, and README.md gives each as a limit:
+- Granting and revoking were allowed to take twice as long, to make `shut_down` possible. That's taken to mean the two together, which take up to 1.7 times as long. Is that right? Revoking alone is within twice too. Granting alone is 2 to 2.5 times slower where it was fastest, for pages in order or in the processor's cache, which is 1 to 5 ns more a page.
+
+SPEC.md names no hardware, so guard.stet defines the unit. The owner has decided these, and README.md gives each as a limit:
 - The caller can't declare a device drained. The pages that it may have reached stay held.
 - A page has one owner.
 - A number that an outstanding marker carries is believed, even 0 or all ones.

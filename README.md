@@ -38,15 +38,19 @@ demo/main.stet goes on to a device that falls silent. Build it with `stet build 
 | `detach(device)` | Blocks the device at once, and lets it drain. |
 | `grant(guest, page, access)` | Lets the guest's devices use a free page. |
 | `revoke(guest, page)` | Starts to take a page back. If it fails with `:backlog_full`, poll and try again. |
+| `shut_down(guest)` | Blocks the guest's devices at once, and has the polls take back all its pages. |
 | `poll(now)` | Does the work, and returns the reusable pages and any events. |
 | `backlog(guest)`, `is_idle()` | Say what's still waiting. |
+| `owned(guest)` | Says how many pages are granted to the guest or in its backlog. |
 
-No call waits. The events are `:attached`, `:timed_out`, `:stuck` and `:detached` for a device, and `:guard_stalled`. After `:stuck`, the pages that were granted before the device was blocked are held until it recovers, and after `:guard_stalled` all pages are. So a loop like the one above needs a way out.
+No call waits. The events are `:attached`, `:timed_out`, `:stuck` and `:detached` for a device, `:shut_down` for a guest, and `:guard_stalled`. After `:stuck`, the pages that were granted before the device was blocked are held until it recovers, and after `:guard_stalled` all pages are. So a loop like the one above needs a way out.
+
+During a shutdown, each poll revokes as many of the guest's pages as its backlog has room for, newest grant first, and they come back in the usual lists. Until `:shut_down`, `grant`, `revoke` and `attach` refuse that guest with `:guest_shutting_down`. After it, the guest has no page and no device, and its number is as new. No timeout ends a shutdown, so a stuck device or a stalled guard makes it last.
 
 | Option | Default | Meaning |
 |-|-|-|
-| `batch_size`, `max_delay` | 512, 100us | A batch is sent when it has this many pages, or has waited this long. Slow hardware gets fewer, larger batches. |
-| `max_backlog` | 65,536 | The most pages that one guest can have waiting, including those that a stuck device holds. |
+| `batch_size`, `max_delay` | 512, 100us | A batch is sent when it has this many pages, or has waited this long. Slow hardware gets fewer, larger batches. A shutdown's batch waits for neither. |
+| `max_backlog` | 65,536 | The most pages that one guest can have waiting, including those that a stuck device holds. So it's also the most that a poll revokes for one shutdown. |
 | `timeout` | 100ms | How long the hardware may go without progress. |
 | `costs` | range 16, bystander 1, flush 1024 | The relative costs of a range, of a page that it covers needlessly, and of a total flush. |
 
@@ -60,18 +64,32 @@ guard.stet defines the hardware, as the port `Guard`. simulator.stet provides it
 - Detaching tens of thousands of one guest's devices takes seconds, since the time grows with the square of their number.
 
 ## Speed
-test/scale.stet revokes 2^22 pages, with four devices for each guest. The times are from one machine, and include the simulator's.
+test/scale.stet grants and revokes 2^22 pages, with four devices for each guest. The times are for each page, on one machine, and include the simulator's. Revoking includes the polls. The times in brackets are from the same machine, before the driver kept a list of each guest's pages for `shut_down`.
 
-| Pages | Time for each page | Commands for each page, over all five caches |
-|-|-:|-:|
-| In order | 11 ns | 0.02 |
-| In scattered runs of 16 | 23 ns | 0.32 |
-| Shuffled | 33 ns | 0.02 |
-| Shuffled among 64 guests | 39 ns | 0.13 |
+| Pages | Granting | Revoking | Commands for each page, over all five caches |
+|-|-:|-:|-:|
+| In order | 8 ns (3) | 13 ns (10) | 0.02 |
+| In scattered runs of 16 | 23 ns (13) | 37 ns (29) | 0.32 |
+| Shuffled | 39 ns (22) | 58 ns (41) | 0.02 |
+| Shuffled among 64 guests | 39 ns (23) | 74 ns (53) | 0.13 |
+| Granted in order, revoked shuffled | 4 ns (3) | 58 ns (44) | 0.02 |
+| Granted shuffled, revoked in order | 37 ns (23) | 16 ns (10) | 0.02 |
 
-The driver keeps 12 bytes for each page of memory. A poll looks only at the guests that have work, and at each of their devices. A page that a stuck device holds is set aside once, by the first poll at which nothing else holds it. Such pages are kept in queues, whose number is bounded by the guest's devices, and only a poll at which a device drains looks at the front of each.
+The first row's grants also pay for the first use of the process's memory.
 
-test/stuck.stet grants and revokes 2^20 pages behind a stuck device, in 13 ns each whether it holds no pages or 60,000.
+The driver keeps 19 bytes for each page of memory, however often pages are granted and revoked. A poll looks only at the guests that have work, and at each of their devices. A page that a stuck device holds is set aside once, by the first poll at which nothing else holds it. Such pages are kept in queues, whose number is bounded by the guest's devices, and only a poll at which a device drains looks at the front of each.
+
+test/stuck.stet grants and revokes 2^20 pages behind a stuck device, in 18 ns each whether it holds no pages or 60,000.
+
+test/shutdown.stet times shutdowns on a host of 2^24 pages.
+
+| Guest | Time |
+|-|-|
+| 2^22 scattered pages | 1 us for the call, and then 65 polls of about 16 ms, which is 250 ns a page |
+| 100 pages | 1.2 us to grant them and shut down, the same as on a host of 4,096 pages |
+| 65,536 devices | 3 ms for the call and the first poll, even if half are stuck |
+
+A scattered page costs a cache miss, and one that was granted in order takes about 10 ns. For shorter polls, lower `max_backlog`.
 
 ## What's proved
 The proofs are about the commands that the driver sends and the answers that it reads. They hold for any calls, at any times, and whatever the hardware answers. src/history.stet defines their terms.
@@ -92,16 +110,25 @@ The proofs are about the commands that the driver sends and the answers that it 
 - Only a free page can be granted, and its entry has just the guest and the access that were asked for. Revoking clears the entry.
 - A revoked page stays in its guest's backlog until one poll reports it, once and for that guest. Only that frees it, and the driver isn't idle before then.
 - No guest's backlog exceeds `max_backlog`.
-- `attach`, `detach`, `grant` and `revoke` accept every valid call, and one that's refused leaves the driver and the guard as they were.
+- `owned` is the number of pages that are granted to the guest or in its backlog.
+- `attach`, `detach`, `grant`, `revoke` and `shut_down` accept every valid call, and one that's refused leaves the driver and the guard as they were.
+
+**Shutdowns**
+- All of the above holds for the pages that a shutdown revokes. A poll grants nothing, and revokes only the pages of a guest that's shutting down.
+- `shut_down` blocks each of the guest's devices that wasn't already leaving, and no other. A second call changes nothing. Until the shutdown ends, `grant`, `revoke` and `attach` refuse that guest, and the driver isn't idle.
+- Only a poll ends a shutdown, and it reports `:shut_down` once for each that it ends, and for no other guest. That guest then has no page and no device, and the guard has confirmed that it dropped every page that the guest ever had.
+- The step that revokes a shutdown's pages takes the newest grants first, and goes on until the backlog is full or no granted page is left. That each poll takes this step is only tested.
 
 ## What's only tested
 - That those commands and answers really put a page out of every cache that can be used and every transfer. That depends on the hardware behaving as guard.stet says. tests/races.tests checks it against the simulator, with faults, wraparound, and hardware that acts between any two of the driver's accesses.
 - That anything happens at all: a `poll` that did nothing would meet its claims. The tests check that every revoked page comes back when the guard runs and blocked devices drain, and that one guest's stuck device doesn't hold up another guest.
 - That a page comes back at the first poll at which nothing holds it, so that a device that's leaving holds up only pages that were granted before it was blocked. tests/holding.tests compares each poll's lists with a model's.
+- That a shutdown ends at the first poll after which the guest has nothing, that its batch waits only for the guard, and that the next guest with its number can use none of its pages. tests/races.tests and tests/holding.tests shut guests down at random, and compare each poll with a model.
+- That a shutdown's time depends only on the guest's present pages and devices, and is spread evenly over its polls, which test/shutdown.stet times. The driver's memory over many grants and shutdowns was only measured by hand.
 - That polls get no slower as held pages pile up, which test/stuck.stet times. The driver's memory behind a stuck device was only measured by hand.
 - That the plan is the cheapest by the caller's costs, compared with a search of all aligned ranges.
 - That the queued commands are bounded while the guard is stalled.
 - That small batches don't pile up in front of a slow guard or device. tests/pace.tests checks how long each page waits.
-- When batches and timeouts are due, the events, and the order of the reported pages.
+- When batches and timeouts are due, the other events, which refusal a call gets, and the order of the events and the reported pages.
 
 Indexes and counts are checked at run time, and the proofs say nothing of a call that panics. The limits above say what's assumed about the hardware.
