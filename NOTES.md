@@ -1,7 +1,7 @@
 # Notes
 
 ## Open questions
-- Granting and revoking were allowed to take twice as long, to make `shut_down` possible. That's taken to mean the two together, which take up to 1.7 times as long. Is that right? Revoking alone is within twice too. Granting alone is 2 to 2.5 times slower where it was fastest, for pages in order or in the processor's cache, which is 1 to 5 ns more a page.
+- A regranted page was to be "like any page that was granted at that moment". In one case it isn't, because that would break rule 1. A device that was blocked between the page's `grant` and its `regrant` may still have a transfer on it, since no invalidation was ever sent. So if the page is revoked again, it waits for that device to drain, where a newly granted page wouldn't. Is that right? The other safe choice is to refuse such a `regrant` with `:too_late`.
 
 SPEC.md names no hardware, so guard.stet defines the unit. The owner has decided these, and README.md gives each as a limit:
 - The caller can't declare a device drained. The pages that it may have reached stay held.
@@ -11,19 +11,21 @@ SPEC.md names no hardware, so guard.stet defines the unit. The owner has decided
 - It's acceptable that detaching tens of thousands of one guest's devices takes seconds.
 
 ## Rules that must always hold
-1. A page isn't called reusable until the guard has confirmed its invalidation, and each of the guest's devices has confirmed it too, or has been blocked and has drained, or was blocked before the page's present grant and hasn't been attached since. No page comes back while any device, stuck or not, could still reach it.
+1. A page isn't called reusable until the guard has confirmed its invalidation, and each of the guest's devices has confirmed it too, or has been blocked and has drained, or was blocked before the page's present grant and hasn't been attached since. Here and in rule 10, a page's grant is the `grant` call, and never a `regrant`. No page comes back while any device, stuck or not, could still reach it.
 2. The ranges that are invalidated cover every revoked page.
 3. Completion numbers are compared correctly when they wrap around. An old number never confirms new work.
 4. A timeout never counts as success, and never ends a shutdown.
-5. Every revoked page comes back exactly once, whether the caller or a shutdown revoked it, and can't be granted to anyone until it has.
+5. Every revoked page comes back exactly once, whether the caller or a shutdown revoked it, and can't be granted to anyone until it has. The one exception is a revoke that `regrant` takes back before it's sent. That page isn't reported until it's revoked again, and then it's reported once.
 6. A guest's backlog never exceeds `max_backlog`, even during a shutdown, and the commands that wait for the guard are bounded. One guest's silent device doesn't hold up another guest.
 7. A batch costs no more than a total flush, and never needs more invalidations for each cache than it has pages.
 8. A device can use a page only as its guest was granted it, and brings no permission from an earlier guest.
 9. Small batches don't pile up in front of slow hardware. However earlier pages were spaced, a page waits about as long as they would take in full batches.
 10. A device that's leaving holds up only pages that were granted before it was blocked. A held page holds up no other, and a page comes back at the first poll at which nothing holds it.
-11. A poll gets no slower as held pages pile up, except for one that releases them. The driver's memory is bounded, however long a device is stuck and however often pages are granted and revoked.
+11. A poll gets no slower as held pages pile up, except for one that releases them. The driver's memory is bounded, however long a device is stuck and however often pages are granted, revoked and regranted.
 12. Once `:shut_down` is reported, the guest has no page and no device, and a new guest with its number can reach nothing of the old one's. It's reported once, at the first poll after which that's so, and the driver isn't idle before then.
 13. `shut_down` and `owned` take no longer for a guest with many pages. A shutdown's work grows only with the guest's present pages and devices, and is spread evenly over its polls.
+14. A regranted page has exactly the access that it had, and the revoke that was taken back costs no command.
+15. A refused call changes nothing.
 
 ## Other rules
 - The pages of one batch that come back at the same poll make one list, in ascending order. A guest's lists are oldest batch first, and none is empty.
@@ -42,8 +44,12 @@ SPEC.md names no hardware, so guard.stet defines the unit. The owner has decided
 - Detaching a device that's already draining, or shutting its guest down, does nothing to it, and doesn't move the moment that it was blocked.
 - When ranges and a total flush cost the same, the ranges are sent.
 - To change a page's access, revoke it and grant it again.
-- During a shutdown, each poll first releases what it can, and then revokes as many of the guest's pages as the backlog has room for, newest grant first. It does so even while the guard has the last batch. Pages that don't fit stay granted.
+- During a shutdown, each poll first releases what it can, and then revokes as many of the guest's pages as the backlog has room for, newest grant or regrant first. It does so even while the guard has the last batch. Pages that don't fit stay granted.
 - A shutdown's batch includes the pages that the caller had revoked and that weren't sent yet, and never waits for `batch_size` or `max_delay`.
 - `:guest_shutting_down` comes before any refusal about the page or the device.
 - `:shut_down` follows the guest's other events, and may share a report with its last pages.
 - A device that's still being attached when its guest is shut down never gets `:attached`.
+- A shutdown takes a regranted page before older grants even if a stuck device will hold it, and it then takes up room in the backlog like any held page.
+- `regrant` refuses with `:no_such_guest`, `:guest_shutting_down`, `:no_such_page`, `:page_not_revoked` and `:too_late`, in that order. It's too late just when a poll has sent the page's batch, whether or not the guard has fetched it.
+- After a `regrant`, the guest's other unsent pages keep their wait for `max_delay`, even if the regranted page started it. If there are none, the next revoke starts a new wait.
+- If a `regrant` leaves the driver no work, `is_idle` stays false until the next poll.
