@@ -1,3 +1,4 @@
+import random
 import ../guard { Geometry, Guard }
 import ../simulator { Simulator }
 import ./completions { Completions }
@@ -15,6 +16,42 @@ test "pages are due when there are enough, or when they've waited long enough" {
   domain.collect(2)
   expect not domain.is_due(0, start + 999us, 3, 1ms)
   expect domain.is_due(0, start + 1ms, 3, 1ms) and domain.is_due(0, start, 2, 1ms)
+}
+
+test "the wait goes on until the last collected page is taken out" {
+  var domain = Domain(0)
+  start = Clock.monotonic()
+  for page in [Page(1), 2] { domain.collect(page) }
+  expect not domain.is_due(0, start, 3, 1ms)
+  expect domain.uncollect(1) and domain.is_due(0, start + 1ms, 3, 1ms)
+  expect domain.uncollect(2) and domain.is_idle()
+  domain.collect(1)
+  expect not domain.is_due(0, start + 1ms, 3, 1ms) and domain.is_due(0, start + 2ms, 3, 1ms)
+}
+
+test "any collected page can be taken out, and a batch has just the rest" (seed: Int) {
+  var domain = Domain(0), ring = Ring(32), rng = random.new(seed), unsent = List<Page>()
+  for _ in 0..300 {
+    page = u32(rng.below(16))
+    match rng.below(20) {
+      0..=11 => if not unsent.has(page) {
+        domain.collect(page)
+        unsent.push(page)
+      }
+      12..=18 => {
+        expect domain.uncollect(page) == unsent.has(page)
+        unsent.retain(other => other != page)
+      }
+      else => if not unsent.is_empty() {
+        domain.send_batch(Costs {}, edit ring)
+        expect not domain.uncollect(unsent[0])
+        expect domain.release_batch(ring.last_issued(), grants) == unsent.sorted()
+        unsent.clear()
+      }
+    }
+
+    expect domain.backlog == unsent.size
+  }
 }
 
 test "the next batch waits until the guard has taken the last one" {
