@@ -52,6 +52,10 @@ fn Model.grant(edit self, guest: Guest, page: Page) {
   @missed_by[page] = Set.of(all_devices().filter(device => @devices[Int(device)] is :leaving(_)))
 }
 
+fn Model.sender(self, page: Page) -> Guest {
+  @batches.first_where(batch => batch.pages.has(page))?.guest else panic("the page was sent")
+}
+
 fn Model.block(edit self, device: Device) {
   if @devices[Int(device)] is :attached(guest) { @devices[Int(device)] = :leaving(guest) }
 }
@@ -175,6 +179,25 @@ fn World.detach(edit self, device: Device) {
   @model.block(device)
 }
 
+// The page still waits for every device that could have used it since its grant.
+fn World.regrant(edit self, page: Page) {
+  guest = match @model.pages[page] {
+    :collected(owner) => owner
+    :sent => @model.sender(page)
+    :free | :granted(_) => return
+  }
+
+  if @model.shutting_down.has(guest) { return }
+  with Guard = edit @unit {
+    if @model.pages[page] == :sent {
+      expect @driver.regrant(guest, page) fails :too_late(_)
+    } else {
+      @driver.regrant(guest, page)
+      @model.pages[page] = :granted(guest)
+    }
+  }
+}
+
 fn World.shut_down(edit self, guest: Guest) {
   with Guard = edit @unit { @driver.shut_down(guest) }
   _ = @model.shutting_down.add(guest)
@@ -228,5 +251,14 @@ test "so does a shutdown's page, whose batch waits only for the guard" (seed: In
   for _ in 0..2000 {
     world.take_random_step()
     if world.rng.below(150) == 0 { world.shut_down(Guest(u16(world.rng.below(guest_count)))) }
+  }
+}
+
+test "so does a page that was regranted, which is too late just when it has been sent" (seed: Int) {
+  var world = World(seed)
+  for _ in 0..1000 {
+    world.take_random_step()
+    world.regrant(u32(world.rng.below(page_count)))
+    if world.rng.below(500) == 0 { world.shut_down(Guest(u16(world.rng.below(guest_count)))) }
   }
 }

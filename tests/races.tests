@@ -91,12 +91,15 @@ type World {
   pages: List<Known>,
   // The access that each page was last granted with.
   accesses: List<Access> = List.filled(page_count, Access.read_only),
-  // Every page that has been granted, in the order of their latest grants.
+  // Every page that has been granted, in the order of their latest grants or regrants.
   grant_order: List<Page> = [],
   devices: List<Status> = List.filled(device_count, Status.vacant),
   shutting_down: Set<Guest> = Set(),
   released_count: Int = 0,
   shutdown_count: Int = 0,
+  regrant_count: Int = 0,
+  // The pages that were revoked since the last poll, and so can't have been sent.
+  just_revoked: Set<Page> = Set(),
 }
 
 fn World.new(seed: Int) -> World {
@@ -176,12 +179,16 @@ fn World.grant(edit self, guest: Guest, page: Page, access: Access) {
       @driver.grant(guest, page, access)
       @pages[page] = :granted(guest)
       @accesses[page] = access
-      @grant_order.retain(other => other != page)
-      @grant_order.push(page)
+      move_to_end(edit @grant_order, page)
     } else {
       expect @driver.grant(guest, page, access) fails :page_in_use(_)
     }
   }
+}
+
+fn move_to_end(edit pages: List<Page>, page: Page) {
+  pages.retain(other => other != page)
+  pages.push(page)
 }
 
 fn World.backlog(self, guest: Guest) -> Int { @pages.count(known => known == :revoked(guest)) }
@@ -210,8 +217,30 @@ fn World.revoke(edit self, guest: Guest, page: Page) {
     } else {
       @driver.revoke(guest, page)
       @pages[page] = :revoked(guest)
+      @just_revoked.add(page)
     }
   }
+}
+
+fn World.regrant(edit self, guest: Guest, page: Page) {
+  with Guard = edit @hardware {
+    if @shutting_down.has(guest) {
+      expect @driver.regrant(guest, page) fails :guest_shutting_down(_)
+    } else if @pages[page] != :revoked(guest) {
+      expect @driver.regrant(guest, page) fails :page_not_revoked(_)
+    } else {
+      @driver.regrant(guest, page) catch :too_late(_) {
+        expect not @just_revoked.has(page)
+        return
+      }
+
+      @pages[page] = :granted(guest)
+      move_to_end(edit @grant_order, page)
+      @regrant_count += 1
+    }
+  }
+
+  @check_counts(guest)
 }
 
 fn World.attach(edit self, guest: Guest, device: Device) {
@@ -248,6 +277,7 @@ fn World.shut_down(edit self, guest: Guest) {
 
 fn World.poll(edit self) {
   @now += 10us
+  @just_revoked.clear()
   report = with Guard = edit @hardware { @driver.poll(@now) }
   for batch in report.reusable {
     expect not batch.pages.is_empty() and batch.pages.is_sorted()
@@ -357,4 +387,27 @@ test "a shutdown takes back all that a guest has, and the next guest gets none o
 test "a guest's number can be shut down and used again many times" {
   set_time_limit(120s)
   expect run_with_shutdowns(each(0..10), 10_000) >= 10
+}
+
+// Returns how many regrants were accepted.
+fn run_with_regrants(seed: Int, steps: Int) -> Int {
+  var world = World(seed)
+  for _ in 0..steps {
+    world.take_random_step()
+    guest = Guest(u16(world.below(guest_count)))
+    world.regrant(guest, u32(world.below(page_count)))
+    if world.below(300) == 0 { world.shut_down(guest) }
+  }
+
+  world.finish()
+  world.regrant_count
+}
+
+test "a regranted page has its old access, and is safe to reuse when it's reported" (seed: Int) {
+  _ = run_with_regrants(seed, 1000)
+}
+
+test "long runs regrant plenty of pages" {
+  set_time_limit(120s)
+  expect run_with_regrants(each(0..10), 10_000) >= 20
 }
