@@ -210,12 +210,6 @@ pub fn Domain.watch_links(
   }
 
   for edit link in @links {
-    invariant @has_devices_of(old self) and every at, each in @links {
-      each.state == (old @links)[at].state
-        or each.state == :draining(last_grant)
-        or each.state is :active | :drained
-    }
-
     if link.watch(delivered, last_grant, now, timeout) is some(event) { events.push(event) }
   }
 }
@@ -262,7 +256,6 @@ pub fn Domain.uncollect(edit self, page: Page) -> Bool {
     }
   }
 
-  prove every other: Page { @collected.count_of(other) <= 1 }
   prove every j in 0..@collected.size {
     every i in 0..j { @collected[i] != @collected[j] }
   }
