@@ -38,6 +38,7 @@ demo/main.stet goes on to a device that falls silent. Build it with `stet build 
 | `detach(device)` | Blocks the device at once, and lets it drain. |
 | `grant(guest, page, access)` | Lets the guest's devices use a free page. |
 | `revoke(guest, page)` | Starts to take a page back. If it fails with `:backlog_full`, poll and try again. |
+| `regrant(guest, page)` | Takes back a revoke that no poll has sent yet. |
 | `shut_down(guest)` | Blocks the guest's devices at once, and has the polls take back all its pages. |
 | `poll(now)` | Does the work, and returns the reusable pages and any events. |
 | `backlog(guest)`, `is_idle()` | Say what's still waiting. |
@@ -45,7 +46,9 @@ demo/main.stet goes on to a device that falls silent. Build it with `stet build 
 
 No call waits. The events are `:attached`, `:timed_out`, `:stuck` and `:detached` for a device, `:shut_down` for a guest, and `:guard_stalled`. After `:stuck`, the pages that were granted before the device was blocked are held until it recovers, and after `:guard_stalled` all pages are. So a loop like the one above needs a way out.
 
-During a shutdown, each poll revokes as many of the guest's pages as its backlog has room for, newest grant first, and they come back in the usual lists. Until `:shut_down`, `grant`, `revoke` and `attach` refuse that guest with `:guest_shutting_down`. After it, the guest has no page and no device, and its number is as new. No timeout ends a shutdown, so a stuck device or a stalled guard makes it last.
+`regrant` gives the guest the page again at once, with the access that it had, and costs no command. The page leaves the backlog, and isn't reported until it's revoked again. The call fails with `:page_not_revoked` if the page isn't in that guest's backlog, and with `:too_late` if its batch has been sent, in which case it's reported as usual. A regrant invalidates nothing, so a stuck device that was blocked after the page's `grant` still holds the page when it's next revoked.
+
+During a shutdown, each poll revokes as many of the guest's pages as its backlog has room for, newest grant or regrant first, and they come back in the usual lists. Until `:shut_down`, `grant`, `revoke`, `regrant` and `attach` refuse that guest with `:guest_shutting_down`. After it, the guest has no page and no device, and its number is as new. No timeout ends a shutdown, so a stuck device or a stalled guard makes it last.
 
 | Option | Default | Meaning |
 |-|-|-|
@@ -77,9 +80,11 @@ test/scale.stet grants and revokes 2^22 pages, with four devices for each guest.
 
 The first row's grants also pay for the first use of the process's memory.
 
-The driver keeps 19 bytes for each page of memory, however often pages are granted and revoked. A poll looks only at the guests that have work, and at each of their devices. A page that a stuck device holds is set aside once, by the first poll at which nothing else holds it. Such pages are kept in queues, whose number is bounded by the guest's devices, and only a poll at which a device drains looks at the front of each.
+The driver keeps 20 bytes for each page of memory, however often pages are granted, revoked and regranted. A poll looks only at the guests that have work, and at each of their devices. A page that a stuck device holds is set aside once, by the first poll at which nothing else holds it. Such pages are kept in queues, whose number is bounded by the guest's devices, and only a poll at which a device drains looks at the front of each.
 
 test/stuck.stet grants and revokes 2^20 pages behind a stuck device, in 18 ns each whether it holds no pages or 60,000.
+
+test/regrant.stet revokes and regrants a page in 30 to 50 ns, or up to 100 ns in a shuffled backlog of 65,536. A guest's unsent pages are only indexed when `regrant` looks for one, so other callers don't pay for that. Each is indexed once, but the first `regrant` after 65,536 unsent revokes takes about 1 ms.
 
 test/shutdown.stet times shutdowns on a host of 2^24 pages.
 
@@ -96,7 +101,7 @@ The proofs are about the commands that the driver sends and the answers that it 
 
 **When a page is reusable**
 - `poll` reports a page only if the guard was sent a command to drop it after its entry was cleared, and has answered a later marker.
-- Each of the guest's devices was also sent such a command, after the guard's, and has answered a later marker. The three exceptions are a device that the guard has said is blocked and drained, one that was attached after the guard's command was queued, and one that was blocked before the page was granted and has stayed blocked.
+- Each of the guest's devices was also sent such a command, after the guard's, and has answered a later marker. The three exceptions are a device that the guard has said is blocked and drained, one that was attached after the guard's command was queued, and one that was blocked before the page was granted and has stayed blocked. A `regrant` doesn't count as a grant in these rules on when a page is reusable.
 - A device is let in only for its own guest, and only after it has confirmed a total flush that was sent when it was attached. `detach` blocks it at once, and it's never let in while it's draining.
 - A timeout never counts as success. Only a unit's own register answers its markers, and a guest stops waiting for a device only when the guard says that it has drained, except for pages that were granted after it was blocked.
 
@@ -107,17 +112,22 @@ The proofs are about the commands that the driver sends and the answers that it 
 - If a register is truthful, the count of completed markers never gets ahead of the hardware's, and follows it across a wraparound. An old number confirms nothing, as long as it's from the last 2^32 markers.
 
 **Pages**
-- Only a free page can be granted, and its entry has just the guest and the access that were asked for. Revoking clears the entry.
-- A revoked page stays in its guest's backlog until one poll reports it, once and for that guest. Only that frees it, and the driver isn't idle before then.
+- `grant` accepts only a free page, and its entry has just the guest and the access that were asked for. Revoking clears the entry.
+- A revoked page stays in its guest's backlog until `regrant` takes it out, or one poll reports it, once and for that guest. Only that report frees it, and the driver isn't idle while it's in the backlog.
 - No guest's backlog exceeds `max_backlog`.
 - `owned` is the number of pages that are granted to the guest or in its backlog.
 - `attach`, `detach`, `grant`, `revoke` and `shut_down` accept every valid call, and one that's refused leaves the driver and the guard as they were.
 
+**Regrants**
+- `regrant` accepts just the pages that the driver has as revoked from that guest and not yet sent, unless the guest is shutting down. It writes only that page's entry, with that guest and the access of the page's last `grant`, and queues no command.
+- The page leaves the backlog, and isn't reported unless it's revoked again. When it is reported, the rules above hold for the revoke that was taken back too.
+- A refused `regrant` leaves the guard as it was, and the driver too, except that it may have indexed more of the unsent pages.
+
 **Shutdowns**
 - All of the above holds for the pages that a shutdown revokes. A poll grants nothing, and revokes only the pages of a guest that's shutting down.
-- `shut_down` blocks each of the guest's devices that wasn't already leaving, and no other. A second call changes nothing. Until the shutdown ends, `grant`, `revoke` and `attach` refuse that guest, and the driver isn't idle.
+- `shut_down` blocks each of the guest's devices that wasn't already leaving, and no other. A second call changes nothing. Until the shutdown ends, `grant`, `revoke`, `regrant` and `attach` refuse that guest, and the driver isn't idle.
 - Only a poll ends a shutdown, and it reports `:shut_down` once for each that it ends, and for no other guest. That guest then has no page and no device, and the guard has confirmed that it dropped every page that the guest ever had.
-- The step that revokes a shutdown's pages takes the newest grants first, and goes on until the backlog is full or no granted page is left. That each poll takes this step is only tested.
+- The step that revokes a shutdown's pages takes the newest grants and regrants first, and goes on until the backlog is full or no granted page is left. That each poll takes this step is only tested.
 
 ## What's only tested
 - That those commands and answers really put a page out of every cache that can be used and every transfer. That depends on the hardware behaving as guard.stet says. tests/races.tests checks it against the simulator, with faults, wraparound, and hardware that acts between any two of the driver's accesses.
@@ -126,6 +136,8 @@ The proofs are about the commands that the driver sends and the answers that it 
 - That a shutdown ends at the first poll after which the guest has nothing, that its batch waits only for the guard, and that the next guest with its number can use none of its pages. tests/races.tests and tests/holding.tests shut guests down at random, and compare each poll with a model.
 - That a shutdown's time depends only on the guest's present pages and devices, and is spread evenly over its polls, which test/shutdown.stet times. The driver's memory over many grants and shutdowns was only measured by hand.
 - That polls get no slower as held pages pile up, which test/stuck.stet times. The driver's memory behind a stuck device was only measured by hand.
+- That a page is too late for `regrant` just when its batch's commands have been sent, which tests/holding.tests compares with the ring. Also that a regranted page adds nothing to a later batch, how a regrant affects the wait for `max_delay`, and that the driver is idle by the next poll.
+- That a regrant's average time doesn't depend on the backlog, which test/regrant.stet times. The driver's memory over many regrants was only measured by hand.
 - That the plan is the cheapest by the caller's costs, compared with a search of all aligned ranges.
 - That the queued commands are bounded while the guard is stalled.
 - That small batches don't pile up in front of a slow guard or device. tests/pace.tests checks how long each page waits.
