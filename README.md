@@ -97,19 +97,24 @@ test/shutdown.stet times shutdowns on a host of 2^24 pages.
 A scattered page costs a cache miss, and one that was granted in order takes about 10 ns. For shorter polls, lower `max_backlog`.
 
 ## What's proved
-The proofs are about the commands that the driver sends and the answers that it reads. They hold for any calls, at any times, and whatever the hardware answers. src/history.stet defines their terms.
+The proofs are about the commands that the driver sends and the answers that it reads. They hold for any calls, at any times, and whatever the hardware answers. They say that nothing is released too early, and not that anything is released in time. src/history.stet defines their terms.
+
+A *marker* is a numbered command for the guard or for one device, which *answers* by showing that number in its register once it has done the commands before it.
 
 **When a page is reusable**
 - `poll` reports a page only if the guard was sent a command to drop it after its entry was cleared, and has answered a later marker.
-- Each of the guest's devices was also sent such a command, after the guard's, and has answered a later marker. The three exceptions are a device that the guard has said is blocked and drained, one that was attached after the guard's command was queued, and one that was blocked before the page was granted and has stayed blocked. A `regrant` doesn't count as a grant in these rules on when a page is reusable.
+- Each of the guest's devices was also sent such a command, after the guard's, and has answered a later marker. A device is excused only if:
+  - the guard has said that it's blocked and drained, or
+  - it was attached after the guard's command was queued, or
+  - it was blocked before the page's last `grant`, and has stayed blocked. A `regrant` doesn't count as a `grant` here.
 - A device is let in only for its own guest, and only after it has confirmed a total flush that was sent when it was attached. `detach` blocks it at once, and it's never let in while it's draining.
-- A timeout never counts as success. Only a unit's own register answers its markers, and a guest stops waiting for a device only when the guard says that it has drained, except for pages that were granted after it was blocked.
+- A timeout never counts as success. Only the guard's or the device's own register answers its markers, and a device stays with its guest until the guard says that it has drained.
 
 **Commands and markers**
-- A plan's ranges cover every page of its batch, and there are no more ranges than pages. Queuing a plan for a cache queues all of it.
+- The ranges that are chosen for a batch cover all its pages, and there are no more ranges than pages. The step that queues them for a cache leaves none out.
 - Commands go into the ring in the order that they were queued, each once, and never into a slot that the guard's head has yet to pass. Each decodes to what was encoded.
-- Each unit's markers are numbered in one run from its register's first value, however often a device is detached and attached.
-- If a register is truthful, the count of completed markers never gets ahead of the hardware's, and follows it across a wraparound. An old number confirms nothing, as long as it's from the last 2^32 markers.
+- The guard's markers, and each device's, are numbered in one run from its register's first value, however often a device is detached and attached.
+- If a register shows the last marker that was really completed, each reading of it confirms just the markers up to that one, even across a wraparound. An old number confirms nothing, as long as it's from the last 2^32 markers. That a poll reads the registers is only tested, and it doesn't read a draining device's.
 
 **Pages**
 - `grant` accepts only a free page, and its entry has just the guest and the access that were asked for. Revoking clears the entry.
@@ -119,9 +124,10 @@ The proofs are about the commands that the driver sends and the answers that it 
 - `attach`, `detach`, `grant`, `revoke` and `shut_down` accept every valid call, and one that's refused leaves the driver and the guard as they were.
 
 **Regrants**
-- `regrant` accepts just the pages that the driver has as revoked from that guest and not yet sent, unless the guest is shutting down. It writes only that page's entry, with that guest and the access of the page's last `grant`, and queues no command.
-- The page leaves the backlog, and isn't reported unless it's revoked again. When it is reported, the rules above hold for the revoke that was taken back too.
-- A refused `regrant` leaves the guard as it was, and the driver too, except that it may have indexed more of the unsent pages.
+- `regrant` accepts a page just when it's on the driver's list of that guest's unsent pages, and the guest isn't shutting down. That the list matches what was really sent is only tested.
+- It gives that guest the access of the page's last `grant`, changes no other page's entry, and queues no command.
+- The page leaves the backlog, and isn't reported unless you or a shutdown revoke it again. The rules on when a page is reusable then hold as usual.
+- A refused `regrant` changes nothing but a private index, which no call shows.
 
 **Shutdowns**
 - All of the above holds for the pages that a shutdown revokes. A poll grants nothing, and revokes only the pages of a guest that's shutting down.
