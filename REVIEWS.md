@@ -26,3 +26,20 @@ README.md or NOTES.md names each of these, and I saw each happen.
 - 20,000 random runs of 3,000 calls and faults, judged by the simulator's caches and transfers. They had rings of 2 to 4,096 slots, 1 to 300 pages, registers about to wrap, zero, negative and largest options, and a clock that jumps or goes back. Each run ended idle, with no panic.
 - 1,500 such runs without `regrant`, against the driver from before that ticket (54fbaaf). Every report and refusal was the same.
 - Times. A revoke and its regrant took 15 to 210 ns, with pages at eight strides and backlogs of up to 65,536. I also revoked 2^22 pages that every device had cached, and released 60,000 held batches at once beside 2,047 stuck devices (0.2 s). Attaching, using and shutting down 65,536 guests took 0.2 s, or 8 s with a ring of 64 slots. Detaching one guest's 65,536 devices took 5 s, which the owner has accepted.
+
+## 2027-01-09, a second review, at c532279
+I found no new bug. The code hasn't changed, so the one above is still open. The inputs start as above, and use the same words.
+
+### For the owner to decide
+I saw each of these happen. The first needs faulty hardware, and README.md or NOTES.md allows the others.
+1. **One wrong reading of the guard's head can expose a guest's memory, and README.md's limits don't say so.** They cover the completion registers, and are said to be what's assumed about the hardware. But the head is believed too, and when the ring is full, any slot's number is believable. Use a ring of 64 slots. Grant the 30 pages 0, 1,000, … 29,000, have device 0 use each, and revoke them. Take 11 steps, poll without settling while `head()` reads 0, and take more steps. The driver writes over commands that the guard hasn't fetched. After `:timed_out(0)` and `:detached(0)` it reports all 30 pages, and device 1 can still write to every one. The simulator panics at such a write, so I used a copy that allows it. Should this be a limit?
+2. **One held page can make every later batch wait for `max_delay`.** A batch is full at `batch_size` or `max_backlog` pages, but held pages can leave room for fewer. The caller then gets `:backlog_full` while the driver sends nothing. With `max_backlog` 512, grant 0, wedge device 0 on it, detach it, revoke 0, and step until the batch is confirmed. Then grant and revoke 100,000 other pages, taking a step at each `:backlog_full`. That takes 2,340 steps, or 195,390 if `max_delay` is 10ms. If page 0 isn't revoked, both take 390. With the default options, it starts at 65,025 held pages. This follows the rules for when a batch is sent, but rule 10 says that a held page holds up no other. Should a batch be full whenever the backlog is?
+3. **A device that has drained still holds a confirmed batch while the guard has a later one.** Grant 1 and 2, have device 0 use 1, make it silent, revoke 1, and take 20 steps. Stall the guard, revoke 2, take 20 steps, and detach device 0. After one more step it has drained, and `is_reachable(1)` is false. But page 1 is still held 1 s later, and comes back only when the guard runs again. Without the revoke of 2, it comes back at that step. NOTES.md has `:detached` wait for the guard, and README.md says that a stalled guard holds all pages, though rule 1 would let this one go.
+4. **A guest's number can keep 2 MB after `:shut_down`.** Grant 65,536 pages, wedge the guest's device and detach it. Revoke the pages one at a time, each in its own batch. Let the device recover, and shut down. After 256 guests had done this in turn, the process had reached 520 MB, against under 14 MB after one. That's bounded, as rule 11 asks, but README.md gives only the 20 bytes for each page.
+
+### What else I tried
+- Every sequence of seven actions out of eleven, from four starts, which is 78 million runs. They had two guests, two devices and two pages, and the devices tried every page after each action. No device had the wrong access, no page was reported early, twice or never, each `:shut_down` came at the right poll, and each run ended idle. The search did catch a fault that I planted in a copy of `regrant`.
+- A real wraparound, with 4.3 billion batches through one driver and one device. Each page came back at the next poll, and memory stayed under 14 MB.
+- A caller in another project with its own provider of `Guard`, using guest and device 65,535, the largest costs for a range and a flush, and the first and last of 2^31 pages. With 2^32 pages, `Driver()` ran out of memory, since that takes 80 GB. `stet prove deps` passes there, without the saved proofs.
+- README.md's 20 bytes for each page, which is right at 2^24 and 2^26 pages, and the demo, which works.
+- Small batches in a simulator whose caches had held 2^22 pages. They still took a few microseconds each.
