@@ -60,7 +60,7 @@ fn Model.block(edit self, device: Device) {
   if @devices[Int(device)] is :attached(guest) { @devices[Int(device)] = :leaving(guest) }
 }
 
-// A device's answers count until it's blocked.
+// An answer counts from the moment that the device gives it, unless the device has been blocked.
 fn Model.read_answers(edit self) {
   for edit batch in @batches {
     batch.waits.retain((device, marker) => {
@@ -167,8 +167,14 @@ fn World.take_random_step(edit self) {
     63 => @detach(device)
     64..=65 => @unit.set_health(device, :working)
     66..=69 => @unit.step_guard()
-    70..=73 => @unit.step_device(device)
-    74..=84 => @unit.settle()
+    70..=73 => {
+      @unit.step_device(device)
+      with Guard = edit @unit { @model.read_answers() }
+    }
+    74..=84 => {
+      @unit.settle()
+      with Guard = edit @unit { @model.read_answers() }
+    }
     else => @poll()
   }
 }
@@ -208,7 +214,6 @@ fn World.shut_down(edit self, guest: Guest) {
 
 fn World.poll(edit self) {
   @now += 10us
-  with Guard = edit @unit { @model.read_answers() }
   report = with Guard = edit @unit { @driver.poll(@now) }
   for event in report.events { @model.note_event(event) }
 
