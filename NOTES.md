@@ -20,7 +20,7 @@ SPEC.md names no hardware, so guard.stet defines the unit. The owner has decided
 7. A batch costs no more than a total flush, and never needs more invalidations for each cache than it has pages.
 8. A device can use a page only as its guest was granted it, and brings no permission from an earlier guest.
 9. Small batches don't pile up in front of slow hardware. However earlier pages were spaced, a page waits about as long as they would take in full batches.
-10. A device that's leaving holds up only pages that were granted before it was blocked. A held page holds up no other, and a page comes back at the first poll at which nothing holds it.
+10. A device that's leaving holds up only pages that were granted before it was blocked. What it confirmed before it was blocked counts, with or without a poll in between. A held page holds up no other, and a page comes back at the first poll at which nothing holds it.
 11. A poll gets no slower as held pages pile up, except for one that releases them. The driver's memory is bounded, however long a device is stuck and however often pages are granted, revoked and regranted.
 12. Once `:shut_down` is reported, the guest has no page and no device, and a new guest with its number can reach nothing of the old one's. It's reported once, at the first poll after which that's so, and the driver isn't idle before then.
 13. `shut_down` and `owned` take no longer for a guest with many pages. A shutdown's work grows only with the guest's present pages and devices, and is spread evenly over its polls.
@@ -30,7 +30,7 @@ SPEC.md names no hardware, so guard.stet defines the unit. The owner has decided
 ## Other rules
 - The pages of one batch that come back at the same poll make one list, in ascending order. A guest's lists are oldest batch first, and none is empty.
 - A device is blocked at the `detach` or `shut_down` call, or at the poll that reports `:timed_out`. Only the order of the calls counts, with or without a poll between them, and each device that's leaving is judged by its own moment.
-- A page that was granted before that moment waits for the device whether or not the device used it, unless the device had already confirmed its batch.
+- A page that was granted before that moment waits for the device whether or not the device used it, unless the device had already confirmed its batch. An answer that comes after the device is blocked doesn't count. Its register is read just before the block, so one that comes between those two accesses doesn't either.
 - A device that's attached again counts for every page, even one that was granted while it was blocked.
 - If `max_backlog` is less than `batch_size`, a batch is full at `max_backlog` pages.
 - A guest's next batch isn't sent until the guard has confirmed its last, even if it's due or the guest is shutting down. So a batch can be larger than `batch_size`.
@@ -48,7 +48,7 @@ SPEC.md names no hardware, so guard.stet defines the unit. The owner has decided
 - A shutdown's batch includes the pages that the caller had revoked and that weren't sent yet, and never waits for `batch_size` or `max_delay`.
 - `:guest_shutting_down` comes before any refusal about the page or the device.
 - `:shut_down` follows the guest's other events, and may share a report with its last pages.
-- A device that's still being attached when its guest is shut down never gets `:attached`.
+- A device that's still being attached when it's detached or its guest is shut down never gets `:attached`, even if it has confirmed its flush.
 - A shutdown takes a regranted page before older grants even if a stuck device will hold it, and it then takes up room in the backlog like any held page.
 - `regrant` refuses with `:no_such_guest`, `:guest_shutting_down`, `:no_such_page`, `:page_not_revoked` and `:too_late`, in that order. It's too late just when a poll has sent the page's batch, whether or not the guard has fetched it.
 - After a `regrant`, the guest's other unsent pages keep their wait for `max_delay`, even if the regranted page started it. If there are none, the next revoke starts a new wait.
