@@ -966,15 +966,36 @@ test "behind a stalled guard, a page that was sent is too late and one that's on
   expect rig.unit.start_transfer(0, 2, :read_write)
 }
 
-test "a shutdown takes a regranted page before older grants" {
+test "a regrant doesn't move a page's place in a shutdown" {
   var rig = Rig.roomy(Options { max_backlog: 2 })
   for page in [Page(1), 2, 3] { rig.grant(0, page) }
   rig.revoke(0, 1)
   rig.regrant(0, 1)
   rig.shut_down(0)
   expect rig.step() == Report { events: [:detached(0), :detached(1)] }
-  expect rig.step() == Report { reusable: released(0, [1, 3]) }
-  expect rig.step() == Report { reusable: released(0, [2]), events: [:shut_down(0)] }
+  expect rig.step() == Report { reusable: released(0, [2, 3]) }
+  expect rig.step() == Report { reusable: released(0, [1]), events: [:shut_down(0)] }
+}
+
+test "regranted pages that a stuck device holds don't keep a shutdown from the others" {
+  var rig = Rig.roomy(Options { max_backlog: 2 })
+  for page in [Page(1), 2] { rig.grant(0, page) }
+  rig.wedge(0, 1)
+  rig.detach(0)
+  for page in [Page(4), 5] { rig.grant(0, page) }
+  for page in [Page(1), 2] {
+    rig.revoke(0, page)
+    rig.regrant(0, page)
+  }
+
+  rig.shut_down(0)
+  expect rig.step() == Report { events: [:detached(1)] }
+  expect rig.step() == Report { reusable: released(0, [4, 5]) }
+  expect rig.run(250ms) == Report { events: [:stuck(0)] }
+  expect rig.driver.backlog(0) == 2 and rig.driver.owned(0) == 2
+  rig.unit.set_health(0, :working)
+  expect rig.step()
+    == Report { reusable: released(0, [1, 2]), events: [:detached(0), :shut_down(0)] }
 }
 
 test "a regrant doesn't free a page from a stuck device that had it" {
