@@ -26,6 +26,7 @@ SPEC.md names no hardware, so guard.stet defines the unit. The owner has decided
 13. `shut_down` and `owned` take no longer for a guest with many pages. A shutdown's work grows only with the guest's present pages and devices, and is spread evenly over its polls.
 14. A regranted page has exactly the access that it had, and the revoke that was taken back costs no command.
 15. A refused call changes nothing.
+16. A shutdown never revokes a page that a stuck device will hold ahead of one that it won't.
 
 ## Other rules
 - The pages of one batch that come back at the same poll make one list, in ascending order. A guest's lists are oldest batch first, and none is empty.
@@ -44,12 +45,11 @@ SPEC.md names no hardware, so guard.stet defines the unit. The owner has decided
 - Detaching a device that's already draining, or shutting its guest down, does nothing to it, and doesn't move the moment that it was blocked.
 - When ranges and a total flush cost the same, the ranges are sent.
 - To change a page's access, revoke it and grant it again.
-- During a shutdown, each poll first releases what it can, and then revokes as many of the guest's pages as the backlog has room for, newest grant or regrant first. It does so even while the guard has the last batch. Pages that don't fit stay granted.
+- During a shutdown, each poll first releases what it can, and then revokes as many of the guest's pages as the backlog has room for, newest `grant` first. A `regrant` doesn't move a page's place. The poll does so even while the guard has the last batch. Pages that don't fit stay granted.
 - A shutdown's batch includes the pages that the caller had revoked and that weren't sent yet, and never waits for `batch_size` or `max_delay`.
 - `:guest_shutting_down` comes before any refusal about the page or the device.
 - `:shut_down` follows the guest's other events, and may share a report with its last pages.
 - A device that's still being attached when it's detached or its guest is shut down never gets `:attached`, even if it has confirmed its flush.
-- A shutdown takes a regranted page before older grants even if a stuck device will hold it, and it then takes up room in the backlog like any held page.
 - `regrant` refuses with `:no_such_guest`, `:guest_shutting_down`, `:no_such_page`, `:page_not_revoked` and `:too_late`, in that order. It's too late just when a poll has sent the page's batch, whether or not the guard has fetched it.
 - After a `regrant`, the guest's other unsent pages keep their wait for `max_delay`, even if the regranted page started it. If there are none, the next revoke starts a new wait.
 - If a `regrant` leaves the driver no work, `is_idle` stays false until the next poll.

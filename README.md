@@ -48,7 +48,7 @@ No call waits. The events are `:attached`, `:timed_out`, `:stuck` and `:detached
 
 `regrant` gives the guest the page again at once, with the access that it had, and costs no command. The page leaves the backlog, and isn't reported until it's revoked again. The call fails with `:page_not_revoked` if the page isn't in that guest's backlog, and with `:too_late` if its batch has been sent, in which case it's reported as usual. A regrant invalidates nothing, so a stuck device that was blocked after the page's `grant` still holds the page when it's next revoked.
 
-During a shutdown, each poll revokes as many of the guest's pages as its backlog has room for, newest grant or regrant first, and they come back in the usual lists. Until `:shut_down`, `grant`, `revoke`, `regrant` and `attach` refuse that guest with `:guest_shutting_down`. After it, the guest has no page and no device, and its number is as new. No timeout ends a shutdown, so a stuck device or a stalled guard makes it last.
+During a shutdown, each poll revokes as many of the guest's pages as its backlog has room for, and they come back in the usual lists. It goes by each page's last `grant`, newest first, and a `regrant` doesn't move a page's place. So the pages that a stuck device will hold go last. Until `:shut_down`, `grant`, `revoke`, `regrant` and `attach` refuse that guest with `:guest_shutting_down`. After it, the guest has no page and no device, and its number is as new. No timeout ends a shutdown, so a stuck device or a stalled guard makes it last.
 
 | Option | Default | Meaning |
 |-|-|-|
@@ -133,7 +133,7 @@ A *marker* is a numbered command for the guard or for one device, which *answers
 - All of the above holds for the pages that a shutdown revokes. A poll grants nothing, and revokes only the pages of a guest that's shutting down.
 - `shut_down` blocks each of the guest's devices that wasn't already leaving, and no other. A second call changes nothing. Until the shutdown ends, `grant`, `revoke`, `regrant` and `attach` refuse that guest, and the driver isn't idle.
 - Only a poll ends a shutdown, and it reports `:shut_down` once for each that it ends, and for no other guest. That guest then has no page and no device, and the guard has confirmed that it dropped every page that the guest ever had.
-- The step that revokes a shutdown's pages takes the newest grants and regrants first, and goes on until the backlog is full or no granted page is left. That each poll takes this step is only tested.
+- The step that revokes a shutdown's pages takes them by their last `grant`, newest first, and goes on until the backlog is full or no granted page is left. It never revokes a page that a draining device will hold while it leaves one that the device won't. That each poll takes this step is only tested.
 
 ## What's only tested
 - That those commands and answers really put a page out of every cache that can be used and every transfer. That depends on the hardware behaving as guard.stet says. tests/races.tests checks it against the simulator, with faults, wraparound, and hardware that acts between any two of the driver's accesses.

@@ -91,7 +91,7 @@ type World {
   pages: List<Known>,
   // The access that each page was last granted with.
   accesses: List<Access> = List.filled(page_count, Access.read_only),
-  // Every page that has been granted, in the order of their latest grants or regrants.
+  // Every page that has been granted, in the order of their latest grants.
   grant_order: List<Page> = [],
   devices: List<Status> = List.filled(device_count, Status.vacant),
   shutting_down: Set<Guest> = Set(),
@@ -179,16 +179,12 @@ fn World.grant(edit self, guest: Guest, page: Page, access: Access) {
       @driver.grant(guest, page, access)
       @pages[page] = :granted(guest)
       @accesses[page] = access
-      move_to_end(edit @grant_order, page)
+      @grant_order.retain(other => other != page)
+      @grant_order.push(page)
     } else {
       expect @driver.grant(guest, page, access) fails :page_in_use(_)
     }
   }
-}
-
-fn move_to_end(edit pages: List<Page>, page: Page) {
-  pages.retain(other => other != page)
-  pages.push(page)
 }
 
 fn World.backlog(self, guest: Guest) -> Int { @pages.count(known => known == :revoked(guest)) }
@@ -235,7 +231,6 @@ fn World.regrant(edit self, guest: Guest, page: Page) {
       }
 
       @pages[page] = :granted(guest)
-      move_to_end(edit @grant_order, page)
       @regrant_count += 1
     }
   }
