@@ -1,5 +1,5 @@
-// Checks each poll's lists against a slow model of what holds a page. The model knows only the
-// caller's calls, the events, the commands in the ring and the registers.
+// Checks each poll's lists against a slow model of what holds a page, and of when a batch is full.
+// The model knows only the caller's calls, the events, the commands in the ring and the registers.
 
 import random
 import ../guard { Command, Device, Geometry, Guard, Guest, Page }
@@ -9,6 +9,7 @@ import ../simulator { Simulator }
 const page_count = 32
 const guest_count = 2
 const device_count = 6
+const longer_than_any_test = 1h
 
 // The ring never fills, so a batch's commands are written by the poll that sends it.
 const geometry = Geometry {
@@ -42,6 +43,8 @@ type Model {
   batches: List<SentBatch> = [],
   shutting_down: Set<Guest> = Set(),
 }
+
+fn all_guests() -> List<Guest> { List.filled_by(guest_count, index => Guest(u16(index))) }
 
 fn all_devices() -> List<Device> { List.filled_by(device_count, index => Device(u16(index))) }
 
@@ -99,17 +102,36 @@ fn Model.release(edit self) -> List<Reusable> {
   lists
 }
 
-// The backlog never fills here, so a poll revokes all the pages of a guest that's shutting down.
-// Returns the guests that have to be sent a batch now.
-fn Model.revoke_for_shutdowns(edit self) -> List<Guest> {
+// The backlog never fills in a test with shutdowns, so a poll revokes all of such a guest's pages.
+fn Model.revoke_for_shutdowns(edit self) {
   for edit known in @pages {
     if known is :granted(guest) and @shutting_down.has(guest) { known = :collected(guest) }
   }
+}
 
-  @shutting_down.keys().filter(
-    guest => @pages.has(:collected(guest))
-      and @batches.all(batch => { batch.guest != guest or batch.is_confirmed() })
-  )
+fn Model.unsent_count(self, guest: Guest) -> Int {
+  @pages.count(known => known == :collected(guest))
+}
+
+fn Model.backlog(self, guest: Guest) -> Int {
+  @unsent_count(guest)
+    + @batches.sum(batch => if batch.guest == guest { batch.pages.size } else { 0 })
+}
+
+fn Model.is_held(self, batch: SentBatch) -> Bool {
+  batch.is_confirmed() and batch.waits.all((device, _) => @devices[Int(device)] is :leaving(_))
+}
+
+// Whether the guest has to be sent a batch now, however short a time its pages have waited.
+fn Model.is_due(self, guest: Guest, options: Options) -> Bool {
+  unsent = @unsent_count(guest)
+  if unsent == 0 { return false }
+  sent = @batches.filter(batch => batch.guest == guest)
+  held = sent.filter(batch => @is_held(batch)).sum(batch => batch.pages.size)
+  sent.all(batch => batch.is_confirmed())
+    and (@shutting_down.has(guest)
+      or unsent >= options.batch_size
+      or unsent >= options.max_backlog - held)
 }
 
 // A batch runs from its first command for the guard's cache to the guard's next marker.
@@ -134,6 +156,7 @@ fn Model.note_command(edit self, command: Command) {
 type World {
   unit: Simulator,
   driver: Driver,
+  options: Options,
   rng: random.Rng,
   now: MonotonicTime,
   model: Model = Model {},
@@ -150,7 +173,9 @@ fn World.take_random_step(edit self) {
       with Guard = edit @unit { @driver.grant(guest, page, :read_write) }
       @model.grant(guest, page)
     }
-    25..=49 => if @model.pages[page] is :granted(owner) and not @model.shutting_down.has(owner) {
+    25..=49 => if @model.pages[page] is :granted(owner)
+        and not @model.shutting_down.has(owner)
+        and @model.backlog(owner) < @options.max_backlog {
       with Guard = edit @unit { @driver.revoke(owner, page) }
       @model.pages[page] = :collected(owner)
     }
@@ -223,7 +248,9 @@ fn World.poll(edit self) {
     == expected.sorted_by(list => Int(list.guest))
   for list in report.reusable { expect not list.pages.any(page => @unit.is_reachable(page)) }
 
-  due = with Guard = edit @unit { @model.revoke_for_shutdowns() }
+  @model.revoke_for_shutdowns()
+  due = with Guard = edit @unit { all_guests().filter(guest => @model.is_due(guest, @options)) }
+  batches_before = @model.batches.size
   calls = Guard.write_slot.calls
   for call in calls[@commands_read..] {
     @model.note_command(Command.decode(call.args.word) else panic("the driver wrote no command"))
@@ -231,6 +258,9 @@ fn World.poll(edit self) {
 
   @commands_read = calls.size
   for guest in due { expect not @model.pages.has(:collected(guest)) }
+  if @options.max_delay == longer_than_any_test {
+    expect @model.batches.size == batches_before + due.size
+  }
 }
 
 fn World.new(seed: Int) -> World {
@@ -241,9 +271,13 @@ fn World.new(seed: Int) -> World {
     timeout: 10us * rng.below(20),
   }
 
+  World.with_options(options, rng)
+}
+
+fn World.with_options(options: Options, take rng: random.Rng) -> World {
   var unit = Simulator(geometry)
   driver = with Guard = edit unit { Driver(options) }
-  World { unit, driver, rng, now: Clock.monotonic() }
+  World { unit, driver, options, rng, now: Clock.monotonic() }
 }
 
 test "a page comes back at the first poll at which nothing holds it" (seed: Int) {
@@ -266,4 +300,17 @@ test "so does a page that was regranted, which is too late just when it has been
     world.regrant(u32(world.rng.below(page_count)))
     if world.rng.below(500) == 0 { world.shut_down(Guest(u16(world.rng.below(guest_count)))) }
   }
+}
+
+test "before max_delay, a batch is sent just when it's full" (seed: Int) {
+  var rng = random.new(seed)
+  options = Options {
+    batch_size: 1 + rng.below(8),
+    max_delay: longer_than_any_test,
+    max_backlog: 1 + rng.below(12),
+    timeout: 10us * rng.below(20),
+  }
+
+  var world = World.with_options(options, rng)
+  for _ in 0..1000 { world.take_random_step() }
 }
