@@ -33,7 +33,6 @@ SPEC.md names no hardware, so guard.stet defines the unit. The owner has decided
 - A device is blocked at the `detach` or `shut_down` call, or at the poll that reports `:timed_out`. Only the order of the calls counts, with or without a poll between them, and each device that's leaving is judged by its own moment.
 - A page that was granted before that moment waits for the device whether or not the device used it, unless the device had already confirmed its batch. An answer that comes after the device is blocked doesn't count. Its register is read just before the block, so one that comes between those two accesses doesn't either.
 - A device that's attached again counts for every page, even one that was granted while it was blocked.
-- If `max_backlog` is less than `batch_size`, a batch is full at `max_backlog` pages.
 - A guest's next batch isn't sent until the guard has confirmed its last, even if it's due or the guest is shutting down. So a batch can be larger than `batch_size`.
 - A batch that isn't full also waits past `max_delay` while one of the guest's devices has two markers to answer, until that device answers or is blocked.
 - `max_delay` and `timeout` count from the first poll that sees the wait. A device's time starts only when the guard has passed on its marker, and starts again at each answer.

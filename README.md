@@ -52,10 +52,12 @@ During a shutdown, each poll revokes as many of the guest's pages as its backlog
 
 | Option | Default | Meaning |
 |-|-|-|
-| `batch_size`, `max_delay` | 512, 100us | A batch is sent when it has this many pages, or has waited this long. Slow hardware gets fewer, larger batches. A shutdown's batch waits for neither. |
+| `batch_size`, `max_delay` | 512, 100us | A batch is sent when it's full, or has waited this long. Slow hardware gets fewer, larger batches. A shutdown's batch waits for neither. |
 | `max_backlog` | 65,536 | The most pages that one guest can have waiting, including those that a stuck device holds. So it's also the most that a poll revokes for one shutdown. |
 | `timeout` | 100ms | How long the hardware may go without progress. |
 | `costs` | range 16, bystander 1, flush 1024 | The relative costs of a range, of a page that it covers needlessly, and of a total flush. |
+
+A batch is full at `batch_size` pages, or at `max_backlog` less the guest's held pages if that's fewer. A *held* page is one whose batch the guard has confirmed, and that waits only for devices that are leaving. Other pages that have been sent don't count.
 
 guard.stet defines the hardware, as the port `Guard`. simulator.stet provides it, for your own tests. It can silence or wedge a device, stall the guard, and start its ring and each register anywhere.
 
@@ -141,6 +143,7 @@ A *marker* is a numbered command for the guard or for one device, which *answers
 - That a page comes back at the first poll at which nothing holds it, so that a device that's leaving holds up only pages that were granted before it was blocked. tests/holding.tests compares each poll's lists with a model's.
 - That a shutdown ends at the first poll after which the guest has nothing, that its batch waits only for the guard, and that the next guest with its number can use none of its pages. tests/races.tests and tests/holding.tests shut guests down at random, and compare each poll with a model.
 - That a shutdown's time depends only on the guest's present pages and devices, and is spread evenly over its polls, which test/shutdown.stet times. The driver's memory over many grants and shutdowns was only measured by hand.
+- That a batch is sent as soon as it's full and the guard has confirmed the last, and that a smaller one waits for `max_delay`. tests/holding.tests compares each poll's commands with a model.
 - That polls get no slower as held pages pile up, which test/stuck.stet times. The driver's memory behind a stuck device was only measured by hand.
 - That a page is too late for `regrant` just when its batch's commands have been sent, which tests/holding.tests compares with the ring. Also that a regranted page adds nothing to a later batch, how a regrant affects the wait for `max_delay`, and that the driver is idle by the next poll.
 - That a regrant's average time doesn't depend on the backlog, which test/regrant.stet times. The driver's memory over many regrants was only measured by hand.

@@ -28,7 +28,7 @@ pub type Domain {
   pub readonly backlog: Size = 0,
   pub readonly is_shutting_down: Bool = false,
 }
-  claim @backlog == @collected.size + @batches.map(batch => batch.pages.size).sum() + @held.size()
+  claim @backlog == @collected.size + @batches.map(batch => batch.pages.size).sum() + @held.size
   claim @index.size <= @collected.size
     and every at in 0..@index.size { @index.keys()[at] == @collected[at] }
   // No device has two links.
@@ -145,6 +145,9 @@ pub fn Domain.is_idle(self) -> Bool {
 
   @backlog == 0 and not @is_shutting_down and @links.all(link => link.is_idle())
 }
+
+// How many of the backlog's pages wait only for devices that are leaving.
+pub fn Domain.held_count(self) -> Size { @held.size }
 
 pub fn Domain.add_link(edit self, take link: Link) {
   proved require not @has_device(link.device) and not @is_shutting_down

@@ -15,16 +15,11 @@ pub data HeldPage { ticket: Ticket, page: Page }
 type Queue { grant: GrantNumber, pages: Deque<HeldPage> }
 
 // The queues are in the order of their grants.
-pub type Held { queues: List<Queue> = [] }
-
-pub spec fn Held.size(self) -> Int {
-  claim result >= 0
-
-  @queues.sum(queue => queue.pages.size)
-}
+pub type Held { queues: List<Queue> = [], pub readonly size: Size = 0 }
+  claim @size == @queues.sum(queue => queue.pages.size)
 
 pub spec fn Held.times_held(self, page: Page) -> Int {
-  claim 0 <= result <= @size()
+  claim 0 <= result <= @size
 
   @queues.sum(queue => queue.pages.items().count(held => held.page == page))
 }
@@ -40,7 +35,7 @@ pub spec fn is_held(page: Page, ticket: Ticket, grants: [GrantNumber], links: [L
 }
 
 pub fn Held.new() -> Held {
-  claim result.size() == 0
+  claim result.size == 0
 
   Held {}
 }
@@ -57,7 +52,7 @@ pub fn Held.sift(
   claim result == (old pages).filter(page => not is_held(page, ticket, grants, links))
 
   // No page is lost, or parted from its batch's ticket.
-  claim @size() + result.size == (old self).size() + (old pages).size
+  claim @size + result.size == old @size + (old pages).size
   claim every page: Page {
     @times_held(page) + result.count_of(page)
       == (old self).times_held(page) + (old pages).count_of(page)
@@ -73,7 +68,7 @@ pub fn Held.sift(
   var rest = List<Page>()
   for at, page in pages {
     invariant rest == pages[..at].filter(each => not is_held(each, ticket, grants, links))
-    invariant @size() + rest.size == (old self).size() + at
+    invariant @size + rest.size == old @size + at
     invariant every each: Page {
       @times_held(each) + rest.count_of(each)
         == (old self).times_held(each) + pages[..at].count_of(each)
@@ -92,7 +87,7 @@ pub fn Held.sift(
 }
 
 fn Held.add(edit self, held: HeldPage, grant: GrantNumber) {
-  claim @size() == (old self).size() + 1
+  claim @size == old @size + 1
   claim every page: Page {
     @times_held(page) == (old self).times_held(page) + if page == held.page { 1 } else { 0 }
   }
@@ -105,11 +100,13 @@ fn Held.add(edit self, held: HeldPage, grant: GrantNumber) {
   } else {
     @queues.insert(at, Queue { grant, pages: Deque.of([held]) })
   }
+
+  @size += 1
 }
 
 // Removes and returns the pages that no draining device holds, in no particular order.
 pub fn Held.remove_unheld(edit self, links: [Link]) -> List<HeldPage> {
-  claim @size() + result.size == (old self).size()
+  claim @size + result.size == old @size
   claim every page: Page {
     @times_held(page) + result.count(held => held.page == page) == (old self).times_held(page)
   }
@@ -132,6 +129,7 @@ pub fn Held.remove_unheld(edit self, links: [Link]) -> List<HeldPage> {
   }
 
   @queues.retain(queue => not queue.pages.is_empty())
+  @size -= unheld.size
   unheld
 }
 
