@@ -22,7 +22,7 @@ SPEC.md names no hardware, so guard.stet defines the unit. The owner has decided
 9. Small batches don't pile up in front of slow hardware. However earlier pages were spaced, a page waits about as long as they would take in full batches.
 10. A device that's leaving holds up only pages that were granted before it was blocked. What it confirmed before it was blocked counts, with or without a poll in between. A held page holds up no other, and a page comes back at the first poll at which nothing holds it.
 11. A poll gets no slower as held pages pile up, except for one that releases them. The driver's memory is bounded, however long a device is stuck and however often pages are granted, revoked and regranted.
-12. Once `:shut_down` is reported, the guest has no page and no device, and a new guest with its number can reach nothing of the old one's. It's reported once, at the first poll after which that's so, and the driver isn't idle before then.
+12. Once `:shut_down` is reported, the guest has no page and no device, and a new guest with its number can reach nothing of the old one's. The number takes no more of the driver's memory than one that was never used. The event is reported once, at the first poll after which the guest has nothing, and the driver isn't idle before then.
 13. `shut_down` and `owned` take no longer for a guest with many pages. A shutdown's work grows only with the guest's present pages and devices, and is spread evenly over its polls.
 14. A regranted page has exactly the access that it had, and the revoke that was taken back costs no command.
 15. A refused call changes nothing.

@@ -86,6 +86,14 @@ fn main() {
   options = Options { batch_size: 2, max_delay: 20us, timeout: 50us }
   driver = with Guard = edit unit { Driver(options) }
   var rig = Rig { unit, driver, now: Clock.monotonic() }
+
+  // `Driver()` allocates a table of zeros for all the guests, which the system only counts once
+  // it's written. Shutting down a guest that has nothing writes its entry.
+  for index in 0..guest_count {
+    with Guard = edit rig.unit { rig.driver.shut_down(Guest(u16(index))) }
+    rig.poll()
+  }
+
   for seed in 0..guest_count { rig.run_guest(0, seed) }
   with_one_number = peak_bytes()
   for seed in 0..guest_count { rig.run_guest(Guest(u16(seed)), seed) }
