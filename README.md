@@ -82,7 +82,7 @@ test/scale.stet grants and revokes 2^22 pages, with four devices for each guest.
 
 The first row's grants also pay for the first use of the process's memory.
 
-The driver keeps 20 bytes for each page of memory, however often pages are granted, revoked and regranted. A poll looks only at the guests that have work, and at each of their devices. A page that a stuck device holds is set aside once, by the first poll at which nothing else holds it. Such pages are kept in queues, whose number is bounded by the guest's devices, and only a poll at which a device drains looks at the front of each.
+A poll looks only at the guests that have work, and at each of their devices. A page that a stuck device holds is set aside once, by the first poll at which nothing else holds it. Such pages are kept in queues, whose number is bounded by the guest's devices, and only a poll at which a device drains looks at the front of each.
 
 test/stuck.stet grants and revokes 2^20 pages behind a stuck device, in 18 ns each whether it holds no pages or 60,000.
 
@@ -97,6 +97,18 @@ test/shutdown.stet times shutdowns on a host of 2^24 pages.
 | 65,536 devices | 3 ms for the call and the first poll, even if half are stuck |
 
 A scattered page costs a cache miss, and one that was granted in order takes about 10 ns. For shorter polls, lower `max_backlog`.
+
+## Memory
+The driver keeps 20 bytes for each page of memory, however often pages are granted, revoked and regranted, and about 230 for each guest's number. A running guest costs more, as below. Its lists keep the room that they once needed, so it may cost that long after its backlog has emptied. The last column grows with `max_backlog`.
+
+| For | A running guest can cost | With the default options |
+|-|-|-|
+| Each page in its backlog | About 100 bytes, if each is sent in a batch of its own | 6.5 MB |
+| Each unsent page, once `regrant` has looked for one | About 30 bytes | 2 MB |
+| Each device | About 230 bytes, 16 for each batch that it hasn't confirmed, and 16 for each page that it has held | About 1 MB for a stuck one |
+| Each batch that a device hasn't confirmed | 4 bytes for each page that was regranted before it was sent | 256 KB a batch, and 23 MB for a backlog of full ones |
+
+All of that is freed at `:shut_down`, after which the number takes no more than one that was never used. The guests share one queue of the commands that wait for the ring, which takes 8 bytes a command, and stays at the largest size that it has needed.
 
 ## What's proved
 The proofs are about the commands that the driver sends and the answers that it reads. They hold for any calls, at any times, and whatever the hardware answers. They say that nothing is released too early, and not that anything is released in time. src/history.stet defines their terms.
@@ -142,7 +154,8 @@ A *marker* is a numbered command for the guard or for one device, which *answers
 - That anything happens at all: a `poll` that did nothing would meet its claims. The tests check that every revoked page comes back when the guard runs and blocked devices drain, and that one guest's stuck device doesn't hold up another guest.
 - That a page comes back at the first poll at which nothing holds it, so that a device that's leaving holds up only pages that were granted before it was blocked. tests/holding.tests compares each poll's lists with a model's.
 - That a shutdown ends at the first poll after which the guest has nothing, that its batch waits only for the guard, and that the next guest with its number can use none of its pages. tests/races.tests and tests/holding.tests shut guests down at random, and compare each poll with a model.
-- That a shutdown's time depends only on the guest's present pages and devices, and is spread evenly over its polls, which test/shutdown.stet times. The driver's memory over many grants and shutdowns was only measured by hand.
+- That a shutdown's time depends only on the guest's present pages and devices, and is spread evenly over its polls, which test/shutdown.stet times.
+- That a guest's number keeps no memory after `:shut_down`, which test/memory.stet and test/leftovers.stet measure. What a running guest costs was only measured by hand.
 - That a batch is sent as soon as it's full and the guard has confirmed the last, and that a smaller one waits for `max_delay`. tests/holding.tests compares each poll's commands with a model.
 - That polls get no slower as held pages pile up, which test/stuck.stet times. The driver's memory behind a stuck device was only measured by hand.
 - That a page is too late for `regrant` just when its batch's commands have been sent, which tests/holding.tests compares with the ring. Also that a regranted page adds nothing to a later batch, how a regrant affects the wait for `max_delay`, and that the driver is idle by the next poll.
