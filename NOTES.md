@@ -7,6 +7,7 @@ SPEC.md names no hardware, so guard.stet defines the unit. The owner has decided
 - The caller can't declare a device drained. The pages that it may have reached stay held.
 - A page has one owner.
 - A number that an outstanding marker carries is believed, even 0 or all ones.
+- The guard's head is believed. One wrong reading can make the driver overwrite commands, and then report pages that are still reachable.
 - A driver needs a guard that's as it was at power-on.
 - It's acceptable that detaching tens of thousands of one guest's devices takes seconds.
 

@@ -65,6 +65,7 @@ guard.stet defines the hardware, as the port `Guard`. simulator.stet provides it
 - You can't declare a device drained. If it never drains, the pages that it may have reached stay held.
 - A page has one owner, so two guests can't share it.
 - A number that an outstanding marker carries is believed, even 0 or all ones. If a register resets, or reads as all ones when its device is unplugged, while a marker has that number, pages that the device can still reach are released. Each number comes around once in 2^32 markers. Nor can the driver detect a device that confirms an invalidation and keeps the permission.
+- The guard's head is believed, if it's within the slots that the guard has been given. When the ring is full, every slot is. One wrong reading can make the driver overwrite commands that the guard hasn't fetched, and then report pages that a device can still reach. The driver can't tell such a reading from a true one.
 - A driver needs a guard that's as it was at power-on, and `Driver()` doesn't check. A second driver would take every page to be free, while the first one's devices could still use them.
 - Detaching tens of thousands of one guest's devices takes seconds, since the time grows with the square of their number.
 
@@ -126,7 +127,7 @@ A *marker* is a numbered command for the guard or for one device, which *answers
 
 **Commands and markers**
 - The ranges that are chosen for a batch cover all its pages, and there are no more ranges than pages. The step that queues them for a cache leaves none out.
-- Commands go into the ring in the order that they were queued, each once, and never into a slot that the guard's head has yet to pass. Each decodes to what was encoded.
+- Commands go into the ring in the order that they were queued, each once, and never into a slot that the guard's head has yet to pass, if its readings are true. Each decodes to what was encoded.
 - The guard's markers, and each device's, are numbered in one run from its register's first value, however often a device is detached and attached.
 - If a register shows the last marker that was really completed, each reading of it confirms just the markers up to that one, even across a wraparound. An old number confirms nothing, as long as it's from the last 2^32 markers. That a poll reads the registers is only tested, and it doesn't read a draining device's.
 
