@@ -1,7 +1,7 @@
 # Notes
 
 ## Open questions
-- A regranted page was to be "like any page that was granted at that moment". In one case it isn't, because that would break rule 1. A device that was blocked between the page's `grant` and its `regrant` may still have a transfer on it, since no invalidation was ever sent. So if the page is revoked again, it waits for that device to drain, where a newly granted page wouldn't. Is that right? The other safe choice is to refuse such a `regrant` with `:too_late`.
+None.
 
 SPEC.md names no hardware, so guard.stet defines the unit. The owner has decided these, and README.md gives each as a limit:
 - The caller can't declare a device drained. The pages that it may have reached stay held.
@@ -40,7 +40,7 @@ SPEC.md names no hardware, so guard.stet defines the unit. The owner has decided
 - The guard's time starts again whenever it fetches a command or confirms a marker.
 - A device that has timed out stays blocked, even if it answers later. The caller may attach it again after `:detached`.
 - A device that's being attached holds up its guest's new batches but not those already sent, and can time out, like any other.
-- `:detached` also waits until the guard has passed on the device's outstanding commands.
+- `:detached` also waits until the guard has passed on the device's outstanding commands. A device that has drained goes on holding pages until its `:detached`, even when that waits for a stalled guard.
 - `:stuck` and `:guard_stalled` are reported once for each wait.
 - Detaching a device that's already draining, or shutting its guest down, does nothing to it, and doesn't move the moment that it was blocked.
 - When ranges and a total flush cost the same, the ranges are sent.
@@ -50,6 +50,7 @@ SPEC.md names no hardware, so guard.stet defines the unit. The owner has decided
 - `:guest_shutting_down` comes before any refusal about the page or the device.
 - `:shut_down` follows the guest's other events, and may share a report with its last pages.
 - A device that's still being attached when it's detached or its guest is shut down never gets `:attached`, even if it has confirmed its flush.
+- A `regrant` is accepted even if a device was blocked between the page's `grant` and it. When the page is next revoked, it waits for that device.
 - `regrant` refuses with `:no_such_guest`, `:guest_shutting_down`, `:no_such_page`, `:page_not_revoked` and `:too_late`, in that order. It's too late just when a poll has sent the page's batch, whether or not the guard has fetched it.
 - After a `regrant`, the guest's other unsent pages keep their wait for `max_delay`, even if the regranted page started it. If there are none, the next revoke starts a new wait.
 - If a `regrant` leaves the driver no work, `is_idle` stays false until the next poll.
