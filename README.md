@@ -35,7 +35,7 @@ demo/main.stet goes on to a device that falls silent. Build it with `stet build 
 |-|-|
 | `Driver(options)` | Takes charge of a guard that's as it was at power-on. |
 | `attach(guest, device)` | Flushes the device's cache, and lets it in when it confirms that. |
-| `detach(device)` | Blocks the device at once, and lets it drain. |
+| `detach(device)` | Blocks the device at once, and lets it drain. What it has already confirmed counts, whether or not a poll saw that. |
 | `grant(guest, page, access)` | Lets the guest's devices use a free page. |
 | `revoke(guest, page)` | Starts to take a page back. If it fails with `:backlog_full`, poll and try again. |
 | `regrant(guest, page)` | Takes back a revoke that no poll has sent yet. |
@@ -44,7 +44,7 @@ demo/main.stet goes on to a device that falls silent. Build it with `stet build 
 | `backlog(guest)`, `is_idle()` | Say what's still waiting. |
 | `owned(guest)` | Says how many pages are granted to the guest or in its backlog. |
 
-No call waits. The events are `:attached`, `:timed_out`, `:stuck` and `:detached` for a device, `:shut_down` for a guest, and `:guard_stalled`. After `:stuck`, the pages that were granted before the device was blocked are held until it recovers, and after `:guard_stalled` all pages are. So a loop like the one above needs a way out.
+No call waits. The events are `:attached`, `:timed_out`, `:stuck` and `:detached` for a device, `:shut_down` for a guest, and `:guard_stalled`. After `:stuck`, the pages that were granted before the device was blocked, and that it hadn't confirmed, are held until it recovers, and after `:guard_stalled` all pages are. So a loop like the one above needs a way out.
 
 `regrant` gives the guest the page again at once, with the access that it had, and costs no command. The page leaves the backlog, and isn't reported until it's revoked again. The call fails with `:page_not_revoked` if the page isn't in that guest's backlog, and with `:too_late` if its batch has been sent, in which case it's reported as usual. A regrant invalidates nothing, so a stuck device that was blocked after the page's `grant` still holds the page when it's next revoked.
 
@@ -129,7 +129,7 @@ A *marker* is a numbered command for the guard or for one device, which *answers
 - The ranges that are chosen for a batch cover all its pages, and there are no more ranges than pages. The step that queues them for a cache leaves none out.
 - Commands go into the ring in the order that they were queued, each once, and never into a slot that the guard's head has yet to pass, if its readings are true. Each decodes to what was encoded.
 - The guard's markers, and each device's, are numbered in one run from its register's first value, however often a device is detached and attached.
-- If a register shows the last marker that was really completed, each reading of it confirms just the markers up to that one, even across a wraparound. An old number confirms nothing, as long as it's from the last 2^32 markers. That a poll reads the registers is only tested, and it doesn't read a draining device's.
+- If a register shows the last marker that was really completed, each reading of it confirms just the markers up to that one, even across a wraparound. An old number confirms nothing, as long as it's from the last 2^32 markers. It's only tested that a poll reads the registers, and that a device's is read just before it's blocked and not while it's draining.
 
 **Pages**
 - `grant` accepts only a free page, and its entry has just the guest and the access that were asked for. Revoking clears the entry.
@@ -153,7 +153,7 @@ A *marker* is a numbered command for the guard or for one device, which *answers
 ## What's only tested
 - That those commands and answers really put a page out of every cache that can be used and every transfer. That depends on the hardware behaving as guard.stet says. tests/races.tests checks it against the simulator, with faults, wraparound, and hardware that acts between any two of the driver's accesses.
 - That anything happens at all: a `poll` that did nothing would meet its claims. The tests check that every revoked page comes back when the guard runs and blocked devices drain, and that one guest's stuck device doesn't hold up another guest.
-- That a page comes back at the first poll at which nothing holds it, so that a device that's leaving holds up only pages that were granted before it was blocked. tests/holding.tests compares each poll's lists with a model's.
+- That a page comes back at the first poll at which nothing holds it, so that a device that's leaving holds up only pages that were granted before it was blocked. Also that what it confirmed before then counts, with or without a poll in between, and that no later answer does. tests/holding.tests compares each poll's lists with a model's.
 - That a shutdown ends at the first poll after which the guest has nothing, that its batch waits only for the guard, and that the next guest with its number can use none of its pages. tests/races.tests and tests/holding.tests shut guests down at random, and compare each poll with a model.
 - That a shutdown's time depends only on the guest's present pages and devices, and is spread evenly over its polls, which test/shutdown.stet times.
 - That a guest's number keeps no memory after `:shut_down`, which test/memory.stet and test/leftovers.stet measure. What a running guest costs was only measured by hand.
