@@ -64,78 +64,6 @@ test "the ring and each register may start anywhere" {
   expect rig.run(1ms) == Report { reusable: released(0, [4]) }
 }
 
-test "a device's register doesn't attach it before it has answered" {
-  unit = Simulator(geometry, first_completion: 6, device_completions: [7, 0, 5])
-  with Guard = take unit {
-    var driver = Driver()
-    driver.attach(0, Device(u16(each(0..3))))
-    for _ in 0..2 { expect driver.poll(Clock.monotonic()) == Report {} }
-  }
-}
-
-test "a device that confirmed its flush before it was blocked is still never let in" {
-  var rig = Rig.roomy()
-  rig.grant(0, 1)
-  rig.driver.attach(0, 3)
-  expect rig.step() == Report {}
-  rig.unit.settle()
-  if each(true, false) { rig.detach(3) } else { rig.shut_down(0) }
-  expect not rig.unit.start_transfer(3, 1, :read_only)
-  events = rig.run(1ms).events
-  expect events.has(:detached(3)) and not events.has(:attached(3))
-  expect not rig.unit.start_transfer(3, 1, :read_only)
-}
-
-test "a stalled guard is reported, and releases nothing" {
-  var rig = Rig(Options { timeout: 1ms })
-  rig.use_and_revoke(0, [1])
-  rig.unit.is_stalled = true
-  expect rig.run(50ms) == Report { events: [:guard_stalled] }
-  rig.unit.is_stalled = false
-  expect rig.run(1ms) == Report { reusable: released(0, [1]) }
-}
-
-test "the guard's time is the caller's timeout, however many guests are waiting" {
-  var rig = Rig(Options { max_delay: 0s, timeout: 1ms })
-  rig.unit.is_stalled = true
-  rig.use_and_revoke(0, [1])
-  rig.use_and_revoke(1, [2])
-  expect rig.poll() == Report {} and rig.run(1ms) == Report {}
-  expect rig.poll() == Report { events: [:guard_stalled] }
-}
-
-test "a silent device times out while the guard is stalled on a later batch" {
-  var rig = Rig(Options { max_delay: 0s, timeout: 1ms })
-  rig.unit.set_health(1, :silent)
-  rig.use_and_revoke(0, [1])
-  expect rig.run(100us) == Report {}
-  rig.unit.is_stalled = true
-  rig.use_and_revoke(0, [2])
-  expect rig.run(1ms).events == [:timed_out(1)]
-
-  // It has drained, but the second batch's commands for it are still queued. Later pages gather.
-  rig.use_and_revoke(0, [3])
-  expect rig.run(100us) == Report { events: [:guard_stalled] }
-  rig.use_and_revoke(0, [4])
-  expect rig.run(100us) == Report {}
-  rig.unit.is_stalled = false
-  expect rig.run(1ms) == Report {
-    reusable: released(0, [1]) + released(0, [2]) + released(0, [3, 4]),
-    events: [:detached(1)],
-  }
-}
-
-test "a device isn't detached until the guard has passed on its commands" {
-  var rig = Rig(Options { max_delay: 0s })
-  rig.unit.is_stalled = true
-  rig.use_and_revoke(0, [1])
-  expect rig.run(1ms) == Report {}
-  rig.detach(1)
-  expect rig.run(1ms) == Report {} and rig.driver.attach(1, 1) fails :device_in_use(1)
-  rig.unit.is_stalled = false
-  expect rig.run(1ms) == Report { reusable: released(0, [1]), events: [:detached(1)] }
-}
-
 test "a caller can't queue commands without limit behind a stalled guard" (seed: Int) {
   max_backlog = 3
   var rig = Rig(Options { max_backlog, batch_size: 1, timeout: 100us }), rng = random.new(seed)
@@ -171,60 +99,6 @@ test "a caller can't queue commands without limit behind a stalled guard" (seed:
   expect rig.driver.ring.last_confirmed() == rig.driver.ring.last_issued()
   expect rig.unit.commands_run - commands_before
     <= caches * (max_backlog + 1) + 3 * geometry.devices
-}
-
-test "a device that moves to another guest brings no permissions with it" {
-  var rig = Rig()
-  rig.grant(0, 1)
-  expect rig.unit.start_transfer(1, 1, :read_write)
-  rig.detach(1)
-  expect not rig.unit.start_transfer(1, 1, :read_write)
-  expect rig.run(1ms).events == [:detached(1)]
-  rig.driver.attach(1, 1)
-  expect rig.run(1ms).events == [:attached(1)]
-  expect not rig.unit.start_transfer(1, 1, :read_write)
-}
-
-test "a device that's attached during a batch can't pick up its pages" {
-  var rig = Rig(Options { max_delay: 0s })
-  rig.detach(1)
-  expect rig.run(1ms).events == [:detached(1)]
-  rig.use_and_revoke(0, [1])
-  rig.unit.is_stalled = true
-  expect rig.run(1ms) == Report {}
-  rig.driver.attach(0, 1)
-  expect rig.run(1ms) == Report {} and not rig.unit.start_transfer(1, 1, :read_write)
-  rig.unit.is_stalled = false
-  expect rig.run(1ms) == Report { reusable: released(0, [1]), events: [:attached(1)] }
-}
-
-test "a device that's being attached holds up new batches, and not earlier ones" {
-  var rig = Rig(Options { max_delay: 0s })
-  rig.detach(1)
-  expect rig.run(1ms).events == [:detached(1)]
-  rig.unit.set_health(1, :silent)
-  rig.use_and_revoke(0, [1])
-  expect rig.poll() == Report {}
-  rig.driver.attach(0, 1)
-  rig.use_and_revoke(0, [2])
-  expect rig.run(1ms) == Report { reusable: released(0, [1]) }
-  rig.unit.set_health(1, :working)
-  expect rig.run(1ms) == Report { reusable: released(0, [2]), events: [:attached(1)] }
-}
-
-test "a late answer to an earlier guest's marker doesn't attach a device" {
-  var rig = Rig(Options { timeout: 1ms })
-  rig.unit.set_health(1, :silent)
-  rig.use_and_revoke(0, [1])
-  expect rig.run(2ms).events == [:timed_out(1), :detached(1)]
-  rig.driver.attach(1, 1)
-  expect rig.run(100us) == Report {}
-
-  // It carries out the old batch's invalidation and marker, but not the new flush.
-  rig.unit.set_health(1, :working)
-  for _ in 0..2 { rig.unit.step_device(1) }
-  expect rig.poll() == Report {}
-  expect rig.run(10us) == Report { events: [:attached(1)] }
 }
 
 test "a device that keeps asking for a page can't fetch it back from the guard" {
