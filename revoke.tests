@@ -1,3 +1,6 @@
+// Granting, revoking and refusals, and the tests that look at the driver's private fields. tests/
+// has a file for each other subject.
+
 import random
 import ./guard { Geometry }
 import ./simulator { Simulator }
@@ -129,176 +132,6 @@ test "one poll serves many guests, and many devices of one guest" {
 
   expect rig.run(20us).reusable
     == List.filled_by(count, index => Reusable { guest: Guest(u16(index)), pages: [u32(index)] })
-}
-
-test "a regranted page has the access that it had, and costs no command" {
-  var rig = Rig.roomy()
-  commands_before = rig.unit.commands_run
-  rig.grant(0, 1)
-  with Guard = edit rig.unit { rig.driver.grant(0, 2, :read_only) }
-  for page in [Page(1), 2] {
-    rig.revoke(0, page)
-    expect not rig.unit.start_transfer(0, page, :read_only)
-  }
-
-  expect rig.run(30us) == Report {}
-  for page in [Page(1), 2] { rig.regrant(0, page) }
-  expect rig.driver.backlog(0) == 0 and rig.driver.owned(0) == 2
-  expect rig.unit.start_transfer(0, 1, :read_write) and rig.unit.start_transfer(0, 2, :read_only)
-  expect not rig.unit.start_transfer(0, 2, :read_write)
-  expect rig.step() == Report {} and rig.driver.is_idle()
-  expect rig.run(1ms) == Report {} and rig.unit.commands_run == commands_before
-  expect rig.grant(1, 1) fails :page_in_use(1)
-}
-
-test "a regranted page isn't reported until it's revoked again" {
-  var rig = Rig.roomy()
-  for page in [Page(1), 2, 3] { rig.grant(0, page) }
-  for page in [Page(1), 2, 3] { rig.revoke(0, page) }
-  expect rig.run(50us) == Report {}
-  rig.regrant(0, 1)
-  expect rig.run(60us) == Report {} and rig.step() == Report { reusable: released(0, [2, 3]) }
-  expect rig.unit.start_transfer(0, 1, :read_write)
-  rig.revoke(0, 1)
-  expect rig.run(1ms) == Report { reusable: released(0, [1]) }
-  expect not rig.unit.start_transfer(0, 1, :read_only)
-}
-
-test "the wait for max_delay starts again only if a regrant leaves no page unsent" {
-  var rig = Rig.roomy()
-  for page in [Page(1), 2] { rig.grant(0, page) }
-  rig.revoke(0, 1)
-  expect rig.run(50us) == Report {}
-  if each(true, false) {
-    rig.regrant(0, 1)
-    rig.revoke(0, 2)
-    expect rig.run(110us) == Report {}
-  } else {
-    rig.revoke(0, 2)
-    rig.regrant(0, 1)
-    expect rig.run(60us) == Report {}
-  }
-
-  expect rig.step() == Report { reusable: released(0, [2]) } and rig.run(1ms) == Report {}
-}
-
-test "a regrant's refusals come in order" {
-  var rig = Rig.roomy()
-  for page in [Page(1), 2] { rig.grant(0, page) }
-  rig.revoke(0, 1)
-  rig.grant(1, 7)
-  rig.revoke(1, 7)
-  for page in [Page(1), 5000] { expect rig.regrant(2, page) fails :no_such_guest(2) }
-  expect rig.regrant(0, 5000) fails :no_such_page(5000)
-  expect rig.regrant(0, 2) fails :page_not_revoked(2)
-  expect rig.regrant(0, 3) fails :page_not_revoked(3)
-  expect rig.regrant(0, 7) fails :page_not_revoked(7)
-  expect rig.grant(0, 1) fails :page_in_use(1)
-  expect rig.run(110us) == Report {}
-  expect rig.regrant(0, 1) fails :too_late(1)
-  expect rig.regrant(0, 7) fails :page_not_revoked(7)
-  expect rig.step() == Report { reusable: released(0, [1]) + released(1, [7]) }
-  expect rig.regrant(0, 1) fails :page_not_revoked(1)
-  rig.revoke(0, 2)
-  rig.shut_down(0)
-  for page in [Page(2), 5000] { expect rig.regrant(0, page) fails :guest_shutting_down(0) }
-}
-
-test "a regrant makes room in the backlog" {
-  var rig = Rig.roomy(Options { max_backlog: 2 })
-  for page in [Page(1), 2, 3] { rig.grant(0, page) }
-  for page in [Page(1), 2] { rig.revoke(0, page) }
-  expect rig.revoke(0, 3) fails :backlog_full(0)
-  rig.regrant(0, 1)
-  expect rig.regrant(0, 1) fails :page_not_revoked(1)
-  rig.revoke(0, 3)
-  expect rig.step() == Report {} and rig.step() == Report { reusable: released(0, [2, 3]) }
-  expect rig.driver.owned(0) == 1
-}
-
-test "a regranted page doesn't count toward batch_size" {
-  var rig = Rig.roomy(Options { batch_size: 2, max_delay: 1h })
-  rig.use_and_revoke(0, [1, 2])
-  rig.regrant(0, 1)
-  expect rig.run(1ms) == Report {}
-  rig.revoke(0, 1)
-  expect rig.run(20us) == Report { reusable: released(0, [1, 2]) }
-}
-
-test "behind a stalled guard, a page that was sent is too late and one that's only due isn't" {
-  var rig = Rig.roomy()
-  for page in [Page(1), 2] { rig.grant(0, page) }
-  rig.unit.is_stalled = true
-  for page in [Page(1), 2] {
-    rig.revoke(0, page)
-    expect rig.run(1ms) == Report {}
-  }
-
-  expect rig.regrant(0, 1) fails :too_late(1)
-  rig.regrant(0, 2)
-  rig.unit.is_stalled = false
-  expect rig.run(1ms) == Report { reusable: released(0, [1]) }
-  expect rig.unit.start_transfer(0, 2, :read_write)
-}
-
-test "a regrant doesn't move a page's place in a shutdown" {
-  var rig = Rig.roomy(Options { max_backlog: 2 })
-  for page in [Page(1), 2, 3] { rig.grant(0, page) }
-  rig.revoke(0, 1)
-  rig.regrant(0, 1)
-  rig.shut_down(0)
-  expect rig.step() == Report { events: [:detached(0), :detached(1)] }
-  expect rig.step() == Report { reusable: released(0, [2, 3]) }
-  expect rig.step() == Report { reusable: released(0, [1]), events: [:shut_down(0)] }
-}
-
-test "regranted pages that a stuck device holds don't keep a shutdown from the others" {
-  var rig = Rig.roomy(Options { max_backlog: 2 })
-  for page in [Page(1), 2] { rig.grant(0, page) }
-  rig.wedge(0, 1)
-  rig.detach(0)
-  for page in [Page(4), 5] { rig.grant(0, page) }
-  for page in [Page(1), 2] {
-    rig.revoke(0, page)
-    rig.regrant(0, page)
-  }
-
-  rig.shut_down(0)
-  expect rig.step() == Report { events: [:detached(1)] }
-  expect rig.step() == Report { reusable: released(0, [4, 5]) }
-  expect rig.run(250ms) == Report { events: [:stuck(0)] }
-  expect rig.driver.backlog(0) == 2 and rig.driver.owned(0) == 2
-  rig.unit.set_health(0, :working)
-  expect rig.step()
-    == Report { reusable: released(0, [1, 2]), events: [:detached(0), :shut_down(0)] }
-}
-
-test "a regrant doesn't free a page from a stuck device that had it" {
-  var rig = Rig.roomy()
-  rig.grant(0, 1)
-  rig.wedge(0, 1)
-  is_blocked_first = each(true, false)
-  if is_blocked_first { rig.detach(0) }
-  rig.revoke(0, 1)
-  if not is_blocked_first { rig.detach(0) }
-  rig.regrant(0, 1)
-  expect rig.unit.start_transfer(1, 1, :read_write)
-  if each(true, false) { rig.revoke(0, 1) } else { rig.shut_down(0) }
-  expect rig.run(1ms).reusable.is_empty()
-  expect rig.recover(0).reusable == released(0, [1])
-}
-
-test "a stuck device doesn't hold a regranted page that it never had" {
-  var rig = Rig.roomy()
-  rig.grant(0, 1)
-  rig.wedge(0, 1)
-  rig.detach(0)
-  rig.use_and_revoke(0, [2])
-  rig.regrant(0, 2)
-  for page in [Page(1), 2] { rig.revoke(0, page) }
-  expect rig.run(1ms) == Report { reusable: released(0, [2]) }
-  expect rig.regrant(0, 1) fails :too_late(1)
-  expect rig.recover(0) == Report { reusable: released(0, [1]), events: [:detached(0)] }
 }
 
 test "a guest is polled once, however often regrants have left it with nothing to do" {
