@@ -118,8 +118,7 @@ test "a device that's behind stops delaying batches once it's blocked" {
 test "a held page doesn't make the other pages' batches wait for max_delay" {
   var rig = Rig.roomy(Options { max_backlog: 512, max_delay: each(100us, 10ms) }, pages: 1 << 17)
   rig.grant(0, 0)
-  rig.wedge(0, 0)
-  rig.detach(0)
+  rig.wedge_and_detach(0, 0)
   rig.revoke(0, 0)
   expect rig.run(20ms) == Report {}
 
@@ -143,8 +142,7 @@ test "a held page doesn't make the other pages' batches wait for max_delay" {
 test "a batch is full when it has all the room that held pages leave" {
   var rig = Rig.roomy(Options { max_backlog: 3 })
   rig.grant(0, 1)
-  rig.wedge(0, 1)
-  rig.detach(0)
+  rig.wedge_and_detach(0, 1)
   rig.revoke(0, 1)
   expect rig.run(200us) == Report {}
   for page in [Page(2), 3, 4] { rig.grant(0, page) }

@@ -128,8 +128,7 @@ test "a regrant doesn't move a page's place in a shutdown" {
 test "regranted pages that a stuck device holds don't keep a shutdown from the others" {
   var rig = Rig.roomy(Options { max_backlog: 2 })
   for page in [Page(1), 2] { rig.grant(0, page) }
-  rig.wedge(0, 1)
-  rig.detach(0)
+  rig.wedge_and_detach(0, 1)
   for page in [Page(4), 5] { rig.grant(0, page) }
   for page in [Page(1), 2] {
     rig.revoke(0, page)
@@ -164,8 +163,7 @@ test "a regrant doesn't free a page from a stuck device that had it" {
 test "a stuck device doesn't hold a regranted page that it never had" {
   var rig = Rig.roomy()
   rig.grant(0, 1)
-  rig.wedge(0, 1)
-  rig.detach(0)
+  rig.wedge_and_detach(0, 1)
   rig.use_and_revoke(0, [2])
   rig.regrant(0, 2)
   for page in [Page(1), 2] { rig.revoke(0, page) }

@@ -82,6 +82,12 @@ pub fn Rig.wedge(edit self, device: Device, page: Page) {
   @unit.set_health(device, :wedged)
 }
 
+// The device is then blocked, and can't drain until it recovers.
+pub fn Rig.wedge_and_detach(edit self, device: Device, page: Page) {
+  @wedge(device, page)
+  @detach(device)
+}
+
 // Makes a device work again, and returns what's then reported.
 pub fn Rig.recover(edit self, device: Device) -> Report {
   @unit.set_health(device, :working)

@@ -69,8 +69,7 @@ test "a guest that's shutting down is given nothing, and afterward its number is
 test "held pages that fill the backlog hold up a shutdown, and the rest stay the guest's" {
   var rig = Rig.roomy(Options { max_backlog: 2 })
   for page in [Page(1), 2, 3] { rig.grant(0, page) }
-  rig.wedge(0, 1)
-  rig.detach(0)
+  rig.wedge_and_detach(0, 1)
   for page in [Page(4), 5, 6] { rig.grant(0, page) }
   rig.shut_down(0)
   expect rig.run(250ms) == Report {

@@ -64,8 +64,7 @@ test "a guest's working devices give back any number of pages while one is stuck
 test "held pages count toward the backlog, and the rest of it can be used over and over" {
   var rig = Rig(Options { max_backlog: 3 })
   for page in [Page(1), 2, 3] { rig.grant(0, page) }
-  rig.wedge(0, 1)
-  rig.detach(0)
+  rig.wedge_and_detach(0, 1)
   for page in [Page(1), 2] { rig.revoke(0, page) }
   for _ in 0..1000 {
     rig.use_and_revoke(0, [9])
@@ -112,8 +111,7 @@ test "a device that has timed out doesn't hold a page that's granted afterward" 
 test "the first detach divides a batch's pages, with no poll between the calls" {
   var rig = Rig()
   for page in [Page(3), 5] { rig.grant(0, page) }
-  rig.wedge(0, 3)
-  rig.detach(0)
+  rig.wedge_and_detach(0, 3)
   for page in [Page(4), 6] { rig.grant(0, page) }
   rig.detach(0)
   for page in [Page(6), 5, 4, 3] { rig.revoke(0, page) }
@@ -125,8 +123,7 @@ test "each device that's leaving is judged by when it was blocked" {
   var rig = Rig()
   for index in 0..2 {
     rig.grant(0, u32(index + 1))
-    rig.wedge(Device(u16(index)), u32(index + 1))
-    rig.detach(Device(u16(index)))
+    rig.wedge_and_detach(Device(u16(index)), u32(index + 1))
   }
 
   rig.grant(0, 3)
@@ -144,8 +141,7 @@ test "each device that's leaving is judged by when it was blocked" {
 test "a device that's attached again counts for a page that was granted while it was blocked" {
   var rig = Rig()
   rig.grant(0, 1)
-  rig.wedge(0, 1)
-  rig.detach(0)
+  rig.wedge_and_detach(0, 1)
   rig.grant(0, 2)
   expect rig.recover(0) == Report { events: [:detached(0)] }
   rig.driver.attach(0, 0)
@@ -159,8 +155,7 @@ test "a device that's attached again counts for a page that was granted while it
 test "a page that a stuck device never had still waits for the guest's other devices" {
   var rig = Rig()
   rig.grant(0, 1)
-  rig.wedge(0, 1)
-  rig.detach(0)
+  rig.wedge_and_detach(0, 1)
   rig.grant(0, 2)
   expect rig.unit.start_transfer(1, 2, :read_write)
   rig.unit.set_health(1, :silent)
@@ -180,12 +175,10 @@ test "a page that a stuck device never had still waits for the guest's other dev
 test "a device doesn't hold the batches that it confirmed before it got stuck" {
   var rig = Rig()
   for page in [Page(1), 2] { rig.grant(0, page) }
-  rig.wedge(0, 1)
-  rig.detach(0)
+  rig.wedge_and_detach(0, 1)
   rig.revoke(0, 1)
   expect rig.run(1ms) == Report {}
-  rig.wedge(1, 2)
-  rig.detach(1)
+  rig.wedge_and_detach(1, 2)
   rig.revoke(0, 2)
   expect rig.run(1ms) == Report {}
   expect rig.recover(0) == Report { reusable: released(0, [1]), events: [:detached(0)] }
@@ -231,8 +224,7 @@ test "a device that confirmed one of two batches before it was blocked holds jus
 
   rig.unit.set_health(0, :working)
   for _ in 0..2 { rig.unit.step_device(0) }
-  rig.wedge(0, 2)
-  rig.detach(0)
+  rig.wedge_and_detach(0, 2)
   expect rig.step() == Report { reusable: released(0, [1]) }
   expect rig.run(250ms) == Report { events: [:stuck(0)] }
   rig.unit.set_health(0, :working)
@@ -247,8 +239,7 @@ test "a full backlog that a device confirmed before it was blocked comes back at
   for page in pages { rig.revoke(0, page) }
   expect rig.step() == Report {}
   rig.unit.settle()
-  rig.wedge(0, 0)
-  rig.detach(0)
+  rig.wedge_and_detach(0, 0)
   expect rig.step() == Report { reusable: released(0, pages) }
   rig.grant(0, 70_000)
   rig.revoke(0, 70_000)
