@@ -63,7 +63,7 @@ test "the ring and each register may start anywhere" {
   rig.unit.set_health(1, :silent)
   rig.use_and_revoke(0, [4])
   expect rig.run(1ms) == Report {}
-  rig.unit.set_health(1, :working)
+  rig.recover(1)
   expect rig.run(1ms) == Report { reusable: released(0, [4]) }
 }
 
@@ -84,7 +84,7 @@ test "a caller can't queue commands without limit behind a stalled guard" (seed:
       }
     }
 
-    expect rig.run(10us).reusable.is_empty()
+    expect rig.step().reusable.is_empty()
   }
 
   // Count what was queued, by running just that.

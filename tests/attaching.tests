@@ -49,7 +49,7 @@ test "a device that's being attached holds up new batches, and not earlier ones"
   rig.driver.attach(0, 1)
   rig.use_and_revoke(0, [2])
   expect rig.run(1ms) == Report { reusable: released(0, [1]) }
-  rig.unit.set_health(1, :working)
+  rig.recover(1)
   expect rig.run(1ms) == Report { reusable: released(0, [2]), events: [:attached(1)] }
 }
 
@@ -62,10 +62,10 @@ test "a late answer to an earlier guest's marker doesn't attach a device" {
   expect rig.run(100us) == Report {}
 
   // It carries out the old batch's invalidation and marker, but not the new flush.
-  rig.unit.set_health(1, :working)
+  rig.recover(1)
   for _ in 0..2 { rig.unit.step_device(1) }
   expect rig.poll() == Report {}
-  expect rig.run(10us) == Report { events: [:attached(1)] }
+  expect rig.step() == Report { events: [:attached(1)] }
 }
 
 test "a device that confirmed its flush before it was blocked is still never let in" {

@@ -59,7 +59,7 @@ test "each batch that isn't full waits for max_delay, from its own first page" {
     expect rig.run(300us) == Report {}
     rig.use_and_revoke(0, [2])
     expect rig.run(210us) == Report {}  // The last of these polls sends the batch.
-    expect rig.run(10us).reusable == released(0, [1, 2])
+    expect rig.step().reusable == released(0, [1, 2])
   }
 }
 
@@ -83,7 +83,7 @@ test "only a full batch is sent to a device that has two to answer" {
     expect rig.run(100us) == Report {}
   }
 
-  rig.unit.set_health(1, :working)
+  rig.recover(1)
   expect rig.run(1ms).reusable.map(batch => batch.pages) == [[1], [2], [3, 4, 5], [6, 7]]
 }
 
@@ -98,7 +98,7 @@ test "small batches don't pile up in front of a device that's being attached" {
     expect rig.run(100us) == Report {}
   }
 
-  rig.unit.set_health(1, :working)
+  rig.recover(1)
   expect rig.run(1ms)
     == Report { reusable: released(0, [1]) + released(0, [2, 3, 4]), events: [:attached(1)] }
 }

@@ -140,7 +140,7 @@ test "regranted pages that a stuck device holds don't keep a shutdown from the o
   expect rig.step() == Report { reusable: released(0, [4, 5]) }
   expect rig.run(250ms) == Report { events: [:stuck(0)] }
   expect rig.driver.backlog(0) == 2 and rig.driver.owned(0) == 2
-  rig.unit.set_health(0, :working)
+  rig.recover(0)
   expect rig.step()
     == Report { reusable: released(0, [1, 2]), events: [:detached(0), :shut_down(0)] }
 }
@@ -157,7 +157,8 @@ test "a regrant doesn't free a page from a stuck device that had it" {
   expect rig.unit.start_transfer(1, 1, :read_write)
   if each(true, false) { rig.revoke(0, 1) } else { rig.shut_down(0) }
   expect rig.run(1ms).reusable.is_empty()
-  expect rig.recover(0).reusable == released(0, [1])
+  rig.recover(0)
+  expect rig.run(1ms).reusable == released(0, [1])
 }
 
 test "a stuck device doesn't hold a regranted page that it never had" {
@@ -169,5 +170,6 @@ test "a stuck device doesn't hold a regranted page that it never had" {
   for page in [Page(1), 2] { rig.revoke(0, page) }
   expect rig.run(1ms) == Report { reusable: released(0, [2]) }
   expect rig.regrant(0, 1) fails :too_late(1)
-  expect rig.recover(0) == Report { reusable: released(0, [1]), events: [:detached(0)] }
+  rig.recover(0)
+  expect rig.run(1ms) == Report { reusable: released(0, [1]), events: [:detached(0)] }
 }

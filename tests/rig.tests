@@ -88,11 +88,8 @@ pub fn Rig.wedge_and_detach(edit self, device: Device, page: Page) {
   @detach(device)
 }
 
-// Makes a device work again, and returns what's then reported.
-pub fn Rig.recover(edit self, device: Device) -> Report {
-  @unit.set_health(device, :working)
-  @run(1ms)
-}
+// Makes a device work again. It does nothing until the next step.
+pub fn Rig.recover(edit self, device: Device) { @unit.set_health(device, :working) }
 
 // Grants each page, has the guest's devices use it, and revokes it.
 pub fn Rig.use_and_revoke(edit self, guest: Guest, pages: [Page]) {

@@ -79,7 +79,7 @@ test "held pages that fill the backlog hold up a shutdown, and the rest stay the
 
   expect rig.driver.backlog(0) == 2 and rig.driver.owned(0) == 3
   expect rig.grant(1, 1) fails :page_in_use(1)
-  rig.unit.set_health(0, :working)
+  rig.recover(0)
   expect rig.step()
     == Report { reusable: released(0, [3]) + released(0, [2]), events: [:detached(0)] }
   expect rig.step() == Report { reusable: released(0, [1]), events: [:shut_down(0)] }
@@ -104,7 +104,8 @@ test "no timeout ends a shutdown" {
   rig.unit.is_stalled = true
   rig.shut_down(0)
   expect rig.run(250ms) == Report { events: [:detached(1), :stuck(0), :guard_stalled] }
-  expect rig.recover(0) == Report { events: [:detached(0)] } and not rig.driver.is_idle()
+  rig.recover(0)
+  expect rig.run(1ms) == Report { events: [:detached(0)] } and not rig.driver.is_idle()
   rig.unit.is_stalled = false
   expect rig.step() == Report { reusable: released(0, [1, 2]), events: [:shut_down(0)] }
 }

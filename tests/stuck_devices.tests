@@ -54,7 +54,7 @@ test "a guest's working devices give back any number of pages while one is stuck
   var lists = List<Reusable>()
   for chunk in later.chunks(100) {
     rig.use_and_revoke(0, chunk)
-    lists.extend(rig.run(10us).reusable)
+    lists.extend(rig.step().reusable)
   }
 
   lists.extend(rig.run(1ms).reusable)
@@ -90,7 +90,7 @@ test "a blocked device is sent nothing, and one poll releases all that it held u
 
   expect rig.unit.commands_run - commands_before == 2 * 2 * 2
   rig.unit.set_health(1, :silent)
-  expect rig.run(10us)
+  expect rig.step()
     == Report { reusable: released(0, [1]) + released(0, [2]), events: [:detached(1)] }
 }
 
@@ -105,7 +105,8 @@ test "a device that has timed out doesn't hold a page that's granted afterward" 
   rig.use_and_revoke(0, [2])
   expect rig.run(1ms) == Report { reusable: released(0, [2]) } and rig.driver.backlog(0) == 1
   expect rig.grant(0, 1) fails :page_in_use(1)
-  expect rig.recover(0) == Report { reusable: released(0, [1]), events: [:detached(0)] }
+  rig.recover(0)
+  expect rig.run(1ms) == Report { reusable: released(0, [1]), events: [:detached(0)] }
 }
 
 test "the first detach divides a batch's pages, with no poll between the calls" {
@@ -116,7 +117,8 @@ test "the first detach divides a batch's pages, with no poll between the calls" 
   rig.detach(0)
   for page in [Page(6), 5, 4, 3] { rig.revoke(0, page) }
   expect rig.run(1ms) == Report { reusable: released(0, [4, 6]) } and rig.driver.backlog(0) == 2
-  expect rig.recover(0) == Report { reusable: released(0, [3, 5]), events: [:detached(0)] }
+  rig.recover(0)
+  expect rig.run(1ms) == Report { reusable: released(0, [3, 5]), events: [:detached(0)] }
 }
 
 test "each device that's leaving is judged by when it was blocked" {
@@ -130,11 +132,15 @@ test "each device that's leaving is judged by when it was blocked" {
   for page in [Page(1), 2, 3] { rig.revoke(0, page) }
   expect rig.run(1ms) == Report { reusable: released(0, [3]) }
   if each(true, false) {
-    expect rig.recover(1) == Report { reusable: released(0, [2]), events: [:detached(1)] }
-    expect rig.recover(0) == Report { reusable: released(0, [1]), events: [:detached(0)] }
+    rig.recover(1)
+    expect rig.run(1ms) == Report { reusable: released(0, [2]), events: [:detached(1)] }
+    rig.recover(0)
+    expect rig.run(1ms) == Report { reusable: released(0, [1]), events: [:detached(0)] }
   } else {
-    expect rig.recover(0) == Report { events: [:detached(0)] }
-    expect rig.recover(1) == Report { reusable: released(0, [1, 2]), events: [:detached(1)] }
+    rig.recover(0)
+    expect rig.run(1ms) == Report { events: [:detached(0)] }
+    rig.recover(1)
+    expect rig.run(1ms) == Report { reusable: released(0, [1, 2]), events: [:detached(1)] }
   }
 }
 
@@ -143,13 +149,15 @@ test "a device that's attached again counts for a page that was granted while it
   rig.grant(0, 1)
   rig.wedge_and_detach(0, 1)
   rig.grant(0, 2)
-  expect rig.recover(0) == Report { events: [:detached(0)] }
+  rig.recover(0)
+  expect rig.run(1ms) == Report { events: [:detached(0)] }
   rig.driver.attach(0, 0)
   expect rig.run(1ms) == Report { events: [:attached(0)] }
   rig.wedge(0, 2)
   rig.revoke(0, 2)
   expect rig.run(250ms) == Report { events: [:timed_out(0), :stuck(0)] }
-  expect rig.recover(0) == Report { reusable: released(0, [2]), events: [:detached(0)] }
+  rig.recover(0)
+  expect rig.run(1ms) == Report { reusable: released(0, [2]), events: [:detached(0)] }
 }
 
 test "a page that a stuck device never had still waits for the guest's other devices" {
@@ -162,7 +170,7 @@ test "a page that a stuck device never had still waits for the guest's other dev
   rig.revoke(0, 2)
   expect rig.run(50ms) == Report {}
 
-  reports = List.filled_by(10_000, _ => rig.run(10us))
+  reports = List.filled_by(10_000, _ => rig.step())
   expect reports.filter(report => report != Report {}) == [
     Report { events: [:stuck(0)] },
     Report { events: [:timed_out(1)] },
@@ -181,8 +189,10 @@ test "a device doesn't hold the batches that it confirmed before it got stuck" {
   rig.wedge_and_detach(1, 2)
   rig.revoke(0, 2)
   expect rig.run(1ms) == Report {}
-  expect rig.recover(0) == Report { reusable: released(0, [1]), events: [:detached(0)] }
-  expect rig.recover(1) == Report { reusable: released(0, [2]), events: [:detached(1)] }
+  rig.recover(0)
+  expect rig.run(1ms) == Report { reusable: released(0, [1]), events: [:detached(0)] }
+  rig.recover(1)
+  expect rig.run(1ms) == Report { reusable: released(0, [2]), events: [:detached(1)] }
 }
 
 test "a device doesn't hold a batch that it confirmed, though no poll saw that before it left" {
@@ -205,7 +215,7 @@ test "a device doesn't hold a batch that it confirmed, though no poll saw that b
   }
 
   expect rig.run(250ms) == Report { events: [:stuck(0)] }
-  rig.unit.set_health(0, :working)
+  rig.recover(0)
   expect rig.step() == Report { reusable: released(0, [2]), events: last_events }
 }
 
@@ -222,12 +232,12 @@ test "a device that confirmed one of two batches before it was blocked holds jus
     expect rig.step() == Report {}
   }
 
-  rig.unit.set_health(0, :working)
+  rig.recover(0)
   for _ in 0..2 { rig.unit.step_device(0) }
   rig.wedge_and_detach(0, 2)
   expect rig.step() == Report { reusable: released(0, [1]) }
   expect rig.run(250ms) == Report { events: [:stuck(0)] }
-  rig.unit.set_health(0, :working)
+  rig.recover(0)
   expect rig.step() == Report { reusable: released(0, [2]), events: [:detached(0)] }
 }
 
@@ -251,7 +261,7 @@ test "an answer that comes after a device is blocked doesn't count, even if it's
   rig.use_and_revoke(0, [1])
   expect rig.run(20us) == Report {}
   rig.detach(0)
-  rig.unit.set_health(0, :working)
+  rig.recover(0)
   rig.unit.settle()
 
   // The simulator's marker ends every transfer, so the drain has to be put off by hand.
