@@ -3,7 +3,7 @@
 import ../guard { Guard }
 import ../revoke { Device, Driver, Options, Report }
 import ../simulator { Simulator }
-import ./rig { Rig, geometry, released }
+import ./rig { Blocking, Rig, geometry, released }
 
 test "a device's register doesn't attach it before it has answered" {
   unit = Simulator(geometry, first_completion: 6, device_completions: [7, 0, 5])
@@ -74,7 +74,7 @@ test "a device that confirmed its flush before it was blocked is still never let
   rig.driver.attach(0, 3)
   expect rig.step() == Report {}
   rig.unit.settle()
-  if each(true, false) { rig.detach(3) } else { rig.shut_down(0) }
+  rig.block(3, each(Blocking.all))
   expect not rig.unit.start_transfer(3, 1, :read_only)
   events = rig.run(1ms).events
   expect events.has(:detached(3)) and not events.has(:attached(3))

@@ -37,21 +37,28 @@ test "a regranted page isn't reported until it's revoked again" {
   expect not rig.unit.start_transfer(0, 1, :read_only)
 }
 
-test "the wait for max_delay starts again only if a regrant leaves no page unsent" {
+// Pages 1 and 2 were granted, and page 1 has been revoked and has waited for half of `max_delay`.
+fn halfway_through_delay() -> Rig {
   var rig = Rig.roomy()
   for page in [Page(1), 2] { rig.grant(0, page) }
   rig.revoke(0, 1)
   expect rig.run(50us) == Report {}
-  if each(true, false) {
-    rig.regrant(0, 1)
-    rig.revoke(0, 2)
-    expect rig.run(110us) == Report {}
-  } else {
-    rig.revoke(0, 2)
-    rig.regrant(0, 1)
-    expect rig.run(60us) == Report {}
-  }
+  rig
+}
 
+test "the wait for max_delay starts again if a regrant leaves no page unsent" {
+  var rig = halfway_through_delay()
+  rig.regrant(0, 1)
+  rig.revoke(0, 2)
+  expect rig.run(110us) == Report {}
+  expect rig.step() == Report { reusable: released(0, [2]) } and rig.run(1ms) == Report {}
+}
+
+test "the wait for max_delay goes on if a regrant leaves another page unsent" {
+  var rig = halfway_through_delay()
+  rig.revoke(0, 2)
+  rig.regrant(0, 1)
+  expect rig.run(60us) == Report {}
   expect rig.step() == Report { reusable: released(0, [2]) } and rig.run(1ms) == Report {}
 }
 
@@ -145,17 +152,24 @@ test "regranted pages that a stuck device holds don't keep a shutdown from the o
     == Report { reusable: released(0, [1, 2]), events: [:detached(0), :shut_down(0)] }
 }
 
+type WhenBlocked = before_revoke | after_revoke
+type Taking = revoke | shut_down
+
 test "a regrant doesn't free a page from a stuck device that had it" {
   var rig = Rig.roomy()
   rig.grant(0, 1)
   rig.wedge(0, 1)
-  is_blocked_first = each(true, false)
-  if is_blocked_first { rig.detach(0) }
+  blocked = each(WhenBlocked.all)
+  if blocked == :before_revoke { rig.detach(0) }
   rig.revoke(0, 1)
-  if not is_blocked_first { rig.detach(0) }
+  if blocked == :after_revoke { rig.detach(0) }
   rig.regrant(0, 1)
   expect rig.unit.start_transfer(1, 1, :read_write)
-  if each(true, false) { rig.revoke(0, 1) } else { rig.shut_down(0) }
+  match each(Taking.all) {
+    :revoke => rig.revoke(0, 1)
+    :shut_down => rig.shut_down(0)
+  }
+
   expect rig.run(1ms).reusable.is_empty()
   rig.recover(0)
   expect rig.run(1ms).reusable == released(0, [1])

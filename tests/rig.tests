@@ -64,6 +64,17 @@ pub fn Rig.shut_down(edit self, guest: Guest) {
   with Guard = edit @unit { @driver.shut_down(guest) }
 }
 
+// The two calls that block a device.
+pub type Blocking = detach | shut_down
+
+// Blocks one of guest 0's devices.
+pub fn Rig.block(edit self, device: Device, call: Blocking) {
+  match call {
+    :detach => @detach(device)
+    :shut_down => @shut_down(0)
+  }
+}
+
 pub fn Rig.grant(edit self, guest: Guest, page: Page) {
   with Guard = edit @unit { @driver.grant(guest, page, :read_write) }
 }

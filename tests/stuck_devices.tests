@@ -3,7 +3,7 @@
 import ../guard { Geometry, Guard }
 import ../revoke { Device, Event, Options, Page, Report, Reusable }
 import ../simulator { Simulator }
-import ./rig { Rig, released }
+import ./rig { Blocking, Rig, released }
 
 // A device that stops answering.
 
@@ -121,7 +121,8 @@ test "the first detach divides a batch's pages, with no poll between the calls" 
   expect rig.run(1ms) == Report { reusable: released(0, [3, 5]), events: [:detached(0)] }
 }
 
-test "each device that's leaving is judged by when it was blocked" {
+// Device 0 holds page 1, and device 1, which was blocked later, holds pages 1 and 2.
+fn with_two_stuck_devices() -> Rig {
   var rig = Rig()
   for index in 0..2 {
     rig.grant(0, u32(index + 1))
@@ -131,17 +132,23 @@ test "each device that's leaving is judged by when it was blocked" {
   rig.grant(0, 3)
   for page in [Page(1), 2, 3] { rig.revoke(0, page) }
   expect rig.run(1ms) == Report { reusable: released(0, [3]) }
-  if each(true, false) {
-    rig.recover(1)
-    expect rig.run(1ms) == Report { reusable: released(0, [2]), events: [:detached(1)] }
-    rig.recover(0)
-    expect rig.run(1ms) == Report { reusable: released(0, [1]), events: [:detached(0)] }
-  } else {
-    rig.recover(0)
-    expect rig.run(1ms) == Report { events: [:detached(0)] }
-    rig.recover(1)
-    expect rig.run(1ms) == Report { reusable: released(0, [1, 2]), events: [:detached(1)] }
-  }
+  rig
+}
+
+test "each device that's leaving is judged by when it was blocked" {
+  var rig = with_two_stuck_devices()
+  rig.recover(1)
+  expect rig.run(1ms) == Report { reusable: released(0, [2]), events: [:detached(1)] }
+  rig.recover(0)
+  expect rig.run(1ms) == Report { reusable: released(0, [1]), events: [:detached(0)] }
+}
+
+test "the device that was blocked last still holds its pages after an earlier one has drained" {
+  var rig = with_two_stuck_devices()
+  rig.recover(0)
+  expect rig.run(1ms) == Report { events: [:detached(0)] }
+  rig.recover(1)
+  expect rig.run(1ms) == Report { reusable: released(0, [1, 2]), events: [:detached(1)] }
 }
 
 test "a device that's attached again counts for a page that was granted while it was blocked" {
@@ -195,7 +202,8 @@ test "a device doesn't hold the batches that it confirmed before it got stuck" {
   expect rig.run(1ms) == Report { reusable: released(0, [2]), events: [:detached(1)] }
 }
 
-test "a device doesn't hold a batch that it confirmed, though no poll saw that before it left" {
+// Device 0 has confirmed page 1's batch since the last poll, and is now wedged on page 2.
+fn with_unread_answer() -> Rig {
   var rig = Rig.roomy()
   for page in [Page(1), 2] { rig.grant(0, page) }
   expect rig.unit.start_transfer(0, 1, :read_write)
@@ -203,20 +211,26 @@ test "a device doesn't hold a batch that it confirmed, though no poll saw that b
   expect rig.run(110us) == Report {}
   rig.unit.settle()
   rig.wedge(0, 2)
-  var last_events: List<Event> = [:detached(0)]
-  if each(true, false) {
-    rig.detach(0)
-    expect rig.step() == Report { reusable: released(0, [1]) }
-    rig.revoke(0, 2)
-  } else {
-    rig.shut_down(0)
-    expect rig.step() == Report { reusable: released(0, [1]), events: [:detached(1)] }
-    last_events.push(:shut_down(0))
-  }
+  rig
+}
 
+test "a device doesn't hold a batch that it confirmed, though no poll saw that before it left" {
+  var rig = with_unread_answer()
+  rig.detach(0)
+  expect rig.step() == Report { reusable: released(0, [1]) }
+  rig.revoke(0, 2)
   expect rig.run(250ms) == Report { events: [:stuck(0)] }
   rig.recover(0)
-  expect rig.step() == Report { reusable: released(0, [2]), events: last_events }
+  expect rig.step() == Report { reusable: released(0, [2]), events: [:detached(0)] }
+}
+
+test "a device doesn't hold a batch that it confirmed just before its guest was shut down" {
+  var rig = with_unread_answer()
+  rig.shut_down(0)
+  expect rig.step() == Report { reusable: released(0, [1]), events: [:detached(1)] }
+  expect rig.run(250ms) == Report { events: [:stuck(0)] }
+  rig.recover(0)
+  expect rig.step() == Report { reusable: released(0, [2]), events: [:detached(0), :shut_down(0)] }
 }
 
 test "a device that confirmed one of two batches before it was blocked holds just the other" {
@@ -266,7 +280,7 @@ test "an answer that comes after a device is blocked doesn't count, even if it's
 
   // The simulator's marker ends every transfer, so the drain has to be put off by hand.
   Guard.is_drained.answer_next(false)
-  if each(true, false) { rig.detach(0) } else { rig.shut_down(0) }
+  rig.block(0, each(Blocking.all))
   expect rig.poll().reusable.is_empty()
   expect rig.step().reusable == released(0, [1])
 }
