@@ -347,62 +347,56 @@ fn World.finish(edit self) {
   expect @devices.all(status => status is :vacant | :active(_)) and @shutting_down.is_empty()
 }
 
-fn run(seed: Int, steps: Int) -> Int {
+// The calls that a run makes besides those of `take_random_step`.
+type ExtraCalls = no_others | shutdowns | regrants_and_shutdowns
+
+fn World.make_extra_calls(edit self, calls: ExtraCalls) {
+  match calls {
+    :no_others => {}
+    :shutdowns => if @below(100) == 0 { @shut_down(Guest(u16(@below(guest_count)))) }
+    :regrants_and_shutdowns => {
+      guest = Guest(u16(@below(guest_count)))
+      @regrant(guest, u32(@below(page_count)))
+      if @below(300) == 0 { @shut_down(guest) }
+    }
+  }
+}
+
+// Returns the world as the run left it, so that a test can check that enough happened.
+fn run(seed: Int, steps: Int, extra_calls: ExtraCalls) -> World {
   var world = World(seed)
-  for _ in 0..steps { world.take_random_step() }
+  for _ in 0..steps {
+    world.take_random_step()
+    world.make_extra_calls(extra_calls)
+  }
+
   world.finish()
-  world.released_count
+  world
 }
 
 test "no page is reusable while it's reachable, and each comes back once" (seed: Int) {
-  _ = run(seed, 1000)
+  _ = run(seed, 1000, :no_others)
 }
 
 test "long runs are safe too, and release plenty of pages" {
   set_time_limit(120s)
-  expect run(each(0..20), 10_000) >= 20
-}
-
-// Returns how many shutdowns there were.
-fn run_with_shutdowns(seed: Int, steps: Int) -> Int {
-  var world = World(seed)
-  for _ in 0..steps {
-    world.take_random_step()
-    if world.below(100) == 0 { world.shut_down(Guest(u16(world.below(guest_count)))) }
-  }
-
-  world.finish()
-  world.shutdown_count
+  expect run(each(0..20), 10_000, :no_others).released_count >= 20
 }
 
 test "a shutdown takes back all that a guest has, and the next guest gets none of it" (seed: Int) {
-  _ = run_with_shutdowns(seed, 1000)
+  _ = run(seed, 1000, :shutdowns)
 }
 
 test "a guest's number can be shut down and used again many times" {
   set_time_limit(120s)
-  expect run_with_shutdowns(each(0..10), 10_000) >= 10
-}
-
-// Returns how many regrants were accepted.
-fn run_with_regrants(seed: Int, steps: Int) -> Int {
-  var world = World(seed)
-  for _ in 0..steps {
-    world.take_random_step()
-    guest = Guest(u16(world.below(guest_count)))
-    world.regrant(guest, u32(world.below(page_count)))
-    if world.below(300) == 0 { world.shut_down(guest) }
-  }
-
-  world.finish()
-  world.regrant_count
+  expect run(each(0..10), 10_000, :shutdowns).shutdown_count >= 10
 }
 
 test "a regranted page has its old access, and is safe to reuse when it's reported" (seed: Int) {
-  _ = run_with_regrants(seed, 1000)
+  _ = run(seed, 1000, :regrants_and_shutdowns)
 }
 
 test "long runs regrant plenty of pages" {
   set_time_limit(120s)
-  expect run_with_regrants(each(0..10), 10_000) >= 20
+  expect run(each(0..10), 10_000, :regrants_and_shutdowns).regrant_count >= 20
 }
