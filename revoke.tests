@@ -161,3 +161,31 @@ test "a caller's mistakes are refused" with Guard = Simulator(geometry) {
   driver.attach(0, 0)
   expect driver.attach(1, 0) fails :device_in_use(0)
 }
+
+fn refusal_text(call: fn() fails Refusal) -> Text {
+  call() catch refusal { return "{refusal}" }
+  panic("the call was accepted")
+}
+
+test "each refusal says what's wrong" {
+  var rig = Rig.with_two_devices(Options { max_backlog: 1 })
+  for page in [Page(1), 2] { rig.grant(0, page) }
+  rig.revoke(0, 1)
+  expect refusal_text(() => rig.grant(2, 5000)) == "the guard has no guest 2"
+  expect refusal_text(() => rig.revoke(0, 5000)) == "the guard has no page 5000"
+  expect refusal_text(() => rig.revoke(0, 3)) == "page 3 isn't granted to that guest"
+  expect refusal_text(() => rig.revoke(0, 2))
+    == "guest 0 has max_backlog pages waiting, so poll and try again"
+  expect refusal_text(() => rig.grant(0, 1)) == "page 1 is granted, or isn't reusable yet"
+  expect refusal_text(() => rig.driver.attach(2, 4)) == "the guard has no guest 2"
+  expect refusal_text(() => rig.driver.attach(1, 0))
+    == "device 0 is attached, or hasn't drained yet"
+  expect refusal_text(() => rig.detach(4)) == "the guard has no device 4"
+  expect refusal_text(() => rig.detach(3)) == "device 3 isn't attached"
+  expect refusal_text(() => rig.regrant(0, 2)) == "page 2 isn't in that guest's backlog"
+  expect rig.step() == Report {}
+  expect refusal_text(() => rig.regrant(0, 1))
+    == "page 1 has been sent in a batch, and will be reported as reusable"
+  rig.shut_down(0)
+  expect refusal_text(() => rig.regrant(0, 1)) == "guest 0 is shutting down"
+}

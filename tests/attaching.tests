@@ -80,3 +80,17 @@ test "a device that confirmed its flush before it was blocked is still never let
   expect events.has(:detached(3)) and not events.has(:attached(3))
   expect not rig.unit.start_transfer(3, 1, :read_only)
 }
+
+test "a device that times out while it's being attached can go to another guest later" {
+  var rig = Rig.with_two_devices(Options { timeout: 1ms })
+  rig.unit.set_health(2, :silent)
+  rig.driver.attach(0, 2)
+  rig.grant(0, 1)
+  rig.revoke(0, 1)
+  expect rig.steps(101) == Report {} and rig.step() == Report { events: [:timed_out(2)] }
+  expect rig.step() == Report { reusable: released(0, [1]), events: [:detached(2)] }
+  expect rig.steps(97) == Report {}
+  rig.recover(2)
+  rig.driver.attach(1, 2)
+  expect rig.step() == Report {} and rig.step() == Report { events: [:attached(2)] }
+}

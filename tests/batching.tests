@@ -163,3 +163,25 @@ test "pages that wait for a device that isn't leaving don't make a batch full" {
   expect rig.run(100us) == Report {} and Guard.write_slot.calls.size == slots_before
   expect rig.step() == Report {} and Guard.write_slot.calls.size > slots_before
 }
+
+test "a regranted page leaves room in a batch that held pages would have filled" {
+  var rig = Rig.with_two_devices(Options { max_backlog: 3 })
+  rig.grant(0, 1)
+  rig.wedge_and_detach(0, 1)
+  rig.revoke(0, 1)
+  expect rig.steps(20) == Report {}
+  for page in [Page(2), 3] { rig.grant(0, page) }
+  for page in [Page(2), 3] { rig.revoke(0, page) }
+  rig.regrant(0, 2)
+  expect rig.steps(11) == Report {} and rig.step() == Report { reusable: released(0, [3]) }
+}
+
+test "a batch goes through the smallest ring, one command at each poll" {
+  var rig = Rig.with_two_devices(ring_slots: 2)
+  commands_before = rig.unit.commands_run
+  rig.grant(0, 1)
+  expect rig.unit.start_transfer(0, 1, :read_write)
+  rig.revoke(0, 1)
+  expect rig.steps(16) == Report {} and rig.step() == Report { reusable: released(0, [1]) }
+  expect rig.unit.commands_run - commands_before == 6
+}

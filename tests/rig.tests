@@ -19,6 +19,16 @@ pub fn Rig.roomy(options: Options = Options {}, pages: Int = 4096) -> Rig {
   Rig.on(Simulator(Geometry { pages, guests: 2, devices: 4, ring_slots: 4096 }), options)
 }
 
+// Guest 0 has devices 0 and 1, and devices 2 and 3 are spare.
+pub fn Rig.with_two_devices(options: Options = Options {}, ring_slots: Int = 4096) -> Rig {
+  var unit = Simulator(Geometry { pages: 4096, guests: 2, devices: 4, ring_slots })
+  driver = with Guard = edit unit { Driver(options) }
+  var rig = Rig { unit, driver, now: Clock.monotonic() }
+  for device in [Device(0), 1] { rig.driver.attach(0, device) }
+  expect rig.run(1ms).events == [:attached(0), :attached(1)] and rig.driver.is_idle()
+  rig
+}
+
 // Guest 0 has devices 0 and 1, and guest 1 has device 2.
 pub fn Rig.on(take hardware: Simulator, options: Options = Options {}) -> Rig {
   var unit = hardware
@@ -48,6 +58,8 @@ pub fn Rig.run(edit self, time: Duration) -> Report {
 
 // Runs the hardware and polls once.
 pub fn Rig.step(edit self) -> Report { @run(10us) }
+
+pub fn Rig.steps(edit self, count: Int) -> Report { @run(10us * count) }
 
 // Polls once, without letting the hardware work first.
 pub fn Rig.poll(edit self) -> Report {

@@ -1,6 +1,6 @@
 // Taking back all of a guest's pages and devices.
 
-import ../revoke { Device, Options, Page, Report }
+import ../revoke { Device, Guest, Options, Page, Report }
 import ./rig { Rig, released }
 
 test "a shutdown blocks the guest's devices at once, and takes back all its pages in one batch" {
@@ -134,4 +134,19 @@ test "a page that goes to another guest during a shutdown stays with that guest"
   expect rig.run(1ms).reusable.flat_map(list => list.pages)
     == [Page(3), 2, 1].filter(other => other != page)
   expect rig.driver.owned(1) == 1 and rig.unit.start_transfer(2, page, :read_write)
+}
+
+test "one guest's stuck device doesn't hold up another guest's shutdown" {
+  var rig = Rig.with_two_devices()
+  rig.grant(0, 1)
+  rig.grant(1, 7)
+  rig.wedge(0, 1)
+  for guest in [Guest(0), 1] { rig.shut_down(guest) }
+  expect rig.step() == Report { events: [:detached(1)] }
+  expect rig.step() == Report { reusable: released(1, [7]), events: [:shut_down(1)] }
+  rig.grant(1, 7)
+  expect rig.grant(1, 1) fails :page_in_use(1)
+  expect rig.run(250ms) == Report { events: [:stuck(0)] }
+  rig.recover(0)
+  expect rig.step() == Report { reusable: released(0, [1]), events: [:detached(0), :shut_down(0)] }
 }

@@ -1,6 +1,6 @@
 // A guard that stops working through its ring.
 
-import ../revoke { Options, Report }
+import ../revoke { Options, Page, Report }
 import ./rig { Rig, released }
 
 test "a stalled guard is reported, and releases nothing" {
@@ -51,4 +51,21 @@ test "a device isn't detached until the guard has passed on its commands" {
   expect rig.run(1ms) == Report {} and rig.driver.attach(1, 1) fails :device_in_use(1)
   rig.unit.is_stalled = false
   expect rig.run(1ms) == Report { reusable: released(0, [1]), events: [:detached(1)] }
+}
+
+test "a drained device holds an earlier batch until the guard has passed on a later one" {
+  var rig = Rig.with_two_devices()
+  for page in [Page(1), 2] { rig.grant(0, page) }
+  expect rig.unit.start_transfer(0, 1, :read_write)
+  rig.unit.set_health(0, :silent)
+  rig.revoke(0, 1)
+  expect rig.steps(20) == Report {}
+  rig.unit.is_stalled = true
+  rig.revoke(0, 2)
+  expect rig.steps(20) == Report {}
+  rig.detach(0)
+  expect rig.run(250ms) == Report { events: [:guard_stalled] } and rig.driver.backlog(0) == 2
+  rig.unit.is_stalled = false
+  expect rig.step()
+    == Report { reusable: released(0, [1]) + released(0, [2]), events: [:detached(0)] }
 }

@@ -20,6 +20,17 @@ test "a silent device's pages come back after it's blocked and drained" {
   expect rig.run(1ms) == Report { reusable: released(0, [5]) }
 }
 
+test "with a timeout of zero, a device still gets until the next poll" {
+  var rig = Rig.with_two_devices(Options { timeout: 0s, max_delay: 0s })
+  for page in [Page(1), 2] { rig.grant(0, page) }
+  rig.revoke(0, 1)
+  expect rig.step() == Report {} and rig.step() == Report { reusable: released(0, [1]) }
+  rig.wedge(0, 2)
+  rig.revoke(0, 2)
+  expect rig.steps(2) == Report {} and rig.step() == Report { events: [:timed_out(0)] }
+  expect rig.step() == Report {} and rig.step() == Report { events: [:stuck(0)] }
+}
+
 test "a wedged device holds its guest's pages up to the limit, and nobody else's" {
   var rig = Rig(Options { max_backlog: 2, timeout: 1ms })
   rig.unit.set_health(0, :wedged)
