@@ -2,9 +2,9 @@
 // orders. It prints the times and the commands for each page, and panics if a page is lost or the
 // commands are too many. The times include the simulator's, whose caches are empty here.
 import random
-import revoke { Device, Driver, Guest, Page }
-import ../guard { Geometry, Guard }
-import ../simulator { Simulator }
+import revoke { Guest, Page }
+import ../guard { Geometry }
+import ./support/rig { Rig }
 
 const page_count = 1 << 22
 const devices_each = 4
@@ -12,14 +12,6 @@ const pages_between_polls = 512
 
 // The guests own equal runs of pages.
 fn owner(page: Page, guests: Int) -> Guest { Guest(u16(page / (page_count / guests))) }
-
-// Returns how many pages were reported.
-fn poll(edit driver: Driver, edit unit: Simulator, edit now: MonotonicTime) -> Int {
-  now += 10us
-  unit.settle()
-  report = with Guard = edit unit { driver.poll(now) }
-  report.reusable.sum(batch => batch.pages.size)
-}
 
 fn nanoseconds_a_page(start: MonotonicTime) -> Text {
   ((Clock.monotonic() - start).float_seconds() * 1e9 / F64(page_count)).to_fixed(1)
@@ -34,40 +26,28 @@ fn measure(
   grant_order: [Page]? = none,
 ) {
   devices = guests * devices_each
-  var unit = Simulator(
+  var rig = Rig(
     Geometry { pages: page_count, guests, devices, ring_slots: 4096 },
     first_completion: 0xffff_ff00,
   )
 
-  var driver = with Guard = edit unit { Driver() }
-  var now = Clock.monotonic()
-  for index in 0..devices {
-    driver.attach(Guest(u16(index / devices_each)), Device(u16(index)))
-  }
-
-  while not driver.is_idle() { _ = poll(edit driver, edit unit, edit now) }
+  rig.attach_devices(devices, per_guest: devices_each)
   grant_start = Clock.monotonic()
-  with Guard = edit unit {
-    for page in grant_order else pages { driver.grant(owner(page, guests), page, :read_write) }
-  }
-
+  for page in grant_order else pages { rig.grant(owner(page, guests), page) }
   to_grant = nanoseconds_a_page(grant_start)
-  start = Clock.monotonic()
-  commands_before = unit.commands_run
-  var released = 0
-  for chunk in pages.chunks(pages_between_polls) {
-    with Guard = edit unit {
-      for page in chunk { driver.revoke(owner(page, guests), page) }
-    }
 
-    released += poll(edit driver, edit unit, edit now)
+  start = Clock.monotonic()
+  commands_before = rig.unit.commands_run
+  for chunk in pages.chunks(pages_between_polls) {
+    for page in chunk { rig.revoke(owner(page, guests), page) }
+    rig.step()
   }
 
-  while not driver.is_idle() { released += poll(edit driver, edit unit, edit now) }
+  rig.run_until_idle()
   to_revoke = nanoseconds_a_page(start)
-  commands = F64(unit.commands_run - commands_before) / F64(pages.size)
+  commands = F64(rig.unit.commands_run - commands_before) / F64(pages.size)
   Console.print("{name}: {to_grant} + {to_revoke} ns and {commands.to_fixed(3)} commands a page")
-  if released != pages.size { panic("the wrong number of pages came back") }
+  if rig.released != pages.size { panic("the wrong number of pages came back") }
   if commands > max_commands_per_page { panic("too many commands") }
 }
 

@@ -2,49 +2,15 @@
 // with the most devices. It prints the times, and panics if a report is wrong, if the work is
 // uneven, or if it depends on anything but the guest's present pages and devices.
 import random
-import revoke { Device, Driver, Guest, Page, Report, Reusable }
-import ../guard { Geometry, Guard }
-import ../simulator { Simulator }
+import revoke { Device, Page, Report, Reusable }
+import ../guard { Geometry }
+import ./support/rig { Rig }
 
 const host_pages = 1 << 24
 const large_guest_pages = 1 << 22
 const max_backlog = 65_536
 const rounds = 10_000
 const most_devices = 1 << 16
-
-type Rig { unit: Simulator, driver: Driver, now: MonotonicTime }
-
-// Guest 0 has devices 0 and 1, and guest 1 has device 2.
-fn Rig.new(pages: Int) -> Rig {
-  var unit = Simulator(Geometry { pages, guests: 2, devices: 4, ring_slots: 4096 })
-  driver = with Guard = edit unit { Driver() }
-  var rig = Rig { unit, driver, now: Clock.monotonic() }
-  for index in 0..3 { rig.driver.attach(Guest(u16(index / 2)), Device(u16(index))) }
-  while not rig.driver.is_idle() { _ = rig.step() }
-  rig
-}
-
-fn Rig.step(edit self) -> Report {
-  @now += 10us
-  @unit.settle()
-  with Guard = edit @unit { @driver.poll(@now) }
-}
-
-fn Rig.grant(edit self, guest: Guest, pages: [Page]) {
-  with Guard = edit @unit {
-    for page in pages { @driver.grant(guest, page, :read_write) }
-  }
-}
-
-fn Rig.revoke(edit self, guest: Guest, pages: [Page]) {
-  with Guard = edit @unit {
-    for page in pages { @driver.revoke(guest, page) }
-  }
-}
-
-fn Rig.shut_down(edit self, guest: Guest) {
-  with Guard = edit @unit { @driver.shut_down(guest) }
-}
 
 fn microseconds_since(start: MonotonicTime) -> F64 {
   (Clock.monotonic() - start).float_seconds() * 1e6
@@ -55,14 +21,14 @@ data Times { call: F64, steps: List<F64> }
 
 // If there's a `bystander`, guest 1 revokes that page just before the first step.
 fn time_large_shutdown(pages: [Page], bystander: Page?) -> Times {
-  var rig = Rig(host_pages)
-  rig.grant(0, pages)
-  if bystander is some(page) { rig.grant(1, [page]) }
+  var rig = Rig.with_two_guests(host_pages)
+  rig.grant_all(0, pages)
+  if bystander is some(page) { rig.grant(1, page) }
   commands_before = rig.unit.commands_run
   call_start = Clock.monotonic()
   rig.shut_down(0)
   var times = Times { call: microseconds_since(call_start), steps: [] }
-  if bystander is some(page) { rig.revoke(1, [page]) }
+  if bystander is some(page) { rig.revoke(1, page) }
 
   for step in 1..=65 {
     start = Clock.monotonic()
@@ -116,7 +82,7 @@ fn check_large_shutdown(shuffled: [Page]) {
 }
 
 // Grants guest 0 a hundred pages and shuts it down, over and over.
-fn Rig.microseconds_a_round(edit self, pages: [Page]) -> F64 {
+fn microseconds_a_round(edit rig: Rig, pages: [Page]) -> F64 {
   expected = Report {
     reusable: [Reusable { guest: 0, pages: pages.sorted() }],
     events: [:shut_down(0)],
@@ -124,10 +90,10 @@ fn Rig.microseconds_a_round(edit self, pages: [Page]) -> F64 {
 
   start = Clock.monotonic()
   for _ in 0..rounds {
-    @grant(0, pages)
-    @shut_down(0)
-    first = @step()
-    if not first.reusable.is_empty() or first.events.has(:shut_down(0)) or @step() != expected {
+    rig.grant_all(0, pages)
+    rig.shut_down(0)
+    first = rig.step()
+    if not first.reusable.is_empty() or first.events.has(:shut_down(0)) or rig.step() != expected {
       panic("a round had the wrong reports")
     }
   }
@@ -138,19 +104,19 @@ fn Rig.microseconds_a_round(edit self, pages: [Page]) -> F64 {
 fn check_small_shutdowns(shuffled: [Page]) {
   pages = List.filled_by(100, at => u32(at * 40))
   others = shuffled.filter(page => page >= 4096)
-  var small = Rig(4096), large = Rig(host_pages)
-  large.grant(1, others[..host_pages / 2])
+  var small = Rig.with_two_guests(4096), large = Rig.with_two_guests(host_pages)
+  large.grant_all(1, others[..host_pages / 2])
   earlier = others[host_pages / 2..][..large_guest_pages]
-  large.grant(0, earlier)
+  large.grant_all(0, earlier)
   for chunk in earlier.chunks(max_backlog) {
-    large.revoke(0, chunk)
-    while not large.driver.is_idle() { _ = large.step() }
+    for page in chunk { large.revoke(0, page) }
+    large.run_until_idle()
   }
 
   var on_small = F64.infinity(), on_large = F64.infinity()
   for _ in 0..5 {
-    on_small = min(on_small, small.microseconds_a_round(pages))
-    on_large = min(on_large, large.microseconds_a_round(pages))
+    on_small = min(on_small, microseconds_a_round(edit small, pages))
+    on_large = min(on_large, microseconds_a_round(edit large, pages))
   }
 
   Console.print(
@@ -161,17 +127,10 @@ fn check_small_shutdowns(shuffled: [Page]) {
 
 // The call and the first step, which detaches all but the first `stuck_count` devices.
 fn microseconds_with_most_devices(stuck_count: Int) -> F64 {
-  var unit = Simulator(Geometry { pages: 1, guests: 1, devices: most_devices, ring_slots: 1 << 18 })
-  driver = with Guard = edit unit { Driver() }
-  var rig = Rig { unit, driver, now: Clock.monotonic() }
-  for index in 0..most_devices { rig.driver.attach(0, Device(u16(index))) }
-  while not rig.driver.is_idle() { _ = rig.step() }
-  rig.grant(0, [0])
-  for index in 0..stuck_count {
-    device = Device(u16(index))
-    if not rig.unit.start_transfer(device, 0, :read_write) { panic("the transfer was refused") }
-    rig.unit.set_health(device, :wedged)
-  }
+  var rig = Rig(Geometry { pages: 1, guests: 1, devices: most_devices, ring_slots: 1 << 18 })
+  rig.attach_devices(most_devices, per_guest: most_devices)
+  rig.grant(0, 0)
+  for index in 0..stuck_count { rig.wedge(Device(u16(index)), 0) }
 
   start = Clock.monotonic()
   rig.shut_down(0)

@@ -1,85 +1,53 @@
 // Times a guest that has stuck devices, first with no pages held and then with many. It panics if a
 // page is lost or the held pages slow the polls. A poll that looked at each held page would be tens
 // or hundreds of times slower.
-import revoke { Device, Driver, Options, Page, Refusal }
-import ../guard { Geometry, Guard }
-import ../simulator { Simulator }
+import revoke { Device, Options, Refusal }
+import ../guard { Geometry }
+import ./support/rig { Rig }
 
 const early_count = 60_000
 const later_count = 1 << 20
 const pages_between_polls = 64
 const stuck_count = 1024
 
-type Rig { unit: Simulator, driver: Driver, now: MonotonicTime, released: Int = 0 }
-
-fn Rig.new(devices: Int) -> Rig {
+fn with_devices(devices: Int) -> Rig {
   pages = early_count + 1 + later_count
-  var unit = Simulator(Geometry { pages, guests: 1, devices, ring_slots: 4096 })
-  driver = with Guard = edit unit { Driver(Options { max_delay: 0s }) }
-  var rig = Rig { unit, driver, now: Clock.monotonic() }
-  for index in 0..devices { rig.driver.attach(0, Device(u16(index))) }
-  rig.run(100)
+  var rig = Rig(Geometry { pages, guests: 1, devices, ring_slots: 4096 }, Options { max_delay: 0s })
+  rig.attach_devices(devices, per_guest: devices)
   rig
 }
 
-fn Rig.run(edit self, polls: Int) {
-  for _ in 0..polls {
-    @now += 10us
-    @unit.settle()
-    report = with Guard = edit @unit { @driver.poll(@now) }
-    @released += report.reusable.sum(batch => batch.pages.size)
-  }
-}
-
-fn Rig.grant(edit self, page: Page) {
-  with Guard = edit @unit { @driver.grant(0, page, :read_write) }
-}
-
-fn Rig.revoke(edit self, page: Page) {
-  with Guard = edit @unit { @driver.revoke(0, page) }
-}
-
-fn Rig.detach(edit self, device: Device) {
-  with Guard = edit @unit { @driver.detach(device) }
-}
-
-fn Rig.wedge_and_detach(edit self, device: Device, page: Page) {
-  if not @unit.start_transfer(device, page, :read_write) { panic("the transfer was refused") }
-  @unit.set_health(device, :wedged)
-  @detach(device)
-}
-
-fn Rig.replug(edit self, device: Device) {
-  @detach(device)
-  @run(2)
-  @driver.attach(0, device)
-  @run(2)
+fn replug(edit rig: Rig, device: Device) {
+  rig.detach(device)
+  rig.run(2)
+  rig.driver.attach(0, device)
+  rig.run(2)
 }
 
 // Each held page is a batch of its own. If `replugs`, the working device keeps leaving and coming
 // back, so the held pages are granted at many of its moments, and many polls see it drain.
 fn nanoseconds_a_page(holds_pages: Bool, replugs: Bool) -> F64 {
   held_count = if holds_pages { early_count } else { 0 }
-  var rig = Rig(devices: 2)
+  var rig = with_devices(2)
   for page in 0..=early_count {
-    rig.grant(u32(page))
-    if replugs { rig.replug(1) }
+    rig.grant(0, u32(page))
+    if replugs { replug(edit rig, 1) }
   }
 
   rig.wedge_and_detach(0, 0)
   for page in 0..held_count {
-    rig.revoke(u32(page))
-    rig.run(1)
-    if replugs { rig.replug(1) }
+    rig.revoke(0, u32(page))
+    rig.step()
+    if replugs { replug(edit rig, 1) }
   }
 
   start = Clock.monotonic()
   for count in 1..=later_count {
-    rig.grant(u32(early_count + count))
-    rig.revoke(u32(early_count + count))
+    rig.grant(0, u32(early_count + count))
+    rig.revoke(0, u32(early_count + count))
     if count % pages_between_polls == 0 {
-      rig.run(1)
-      if replugs { rig.replug(1) }
+      rig.step()
+      if replugs { replug(edit rig, 1) }
     }
   }
 
@@ -89,8 +57,8 @@ fn nanoseconds_a_page(holds_pages: Bool, replugs: Bool) -> F64 {
     panic("the wrong number of pages came back")
   }
 
-  rig.unit.set_health(0, :working)
-  rig.run(1)
+  rig.recover(0)
+  rig.step()
   if rig.released != later_count + held_count { panic("the held pages didn't come back") }
   time.float_seconds() * 1e9 / F64(later_count)
 }
@@ -98,19 +66,19 @@ fn nanoseconds_a_page(holds_pages: Bool, replugs: Bool) -> F64 {
 // Each device is stuck on a page that was granted after the one before it was blocked, so no two
 // pages have the same holders. They drain one at a time, and the last holds every page to the end.
 fn nanoseconds_a_drain(holds_pages: Bool) -> F64 {
-  var rig = Rig(devices: stuck_count)
+  var rig = with_devices(stuck_count)
   for index in 0..stuck_count {
-    rig.grant(u32(index))
+    rig.grant(0, u32(index))
     rig.wedge_and_detach(Device(u16(index)), u32(index))
-    if holds_pages { rig.revoke(u32(index)) }
+    if holds_pages { rig.revoke(0, u32(index)) }
   }
 
   rig.run(2)
   start = Clock.monotonic()
   for index in 0..stuck_count {
     if rig.released != 0 { panic("a page came back too soon") }
-    rig.unit.set_health(Device(u16(index)), :working)
-    rig.run(1)
+    rig.recover(Device(u16(index)))
+    rig.step()
   }
 
   if not rig.driver.is_idle() { panic("the held pages didn't come back") }
