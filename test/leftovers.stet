@@ -3,8 +3,8 @@
 // allocation that each kept would.
 import random
 import revoke { Device, Driver, Guest, Options, Page, Refusal }
-import unix { Process }
 import ../guard { Command, Geometry, Guard, Permission }
+import ./support/measuring { peak_bytes }
 
 const guest_count = 1 << 16
 const device_count = 4
@@ -74,11 +74,6 @@ fn Rig.run_guest(edit self, guest: Guest, seed: Int) {
   for _ in 0..rng.below(4) { @poll() }
   @unit.is_stuck = [false; device_count]
   while not @driver.is_idle() { @poll() }
-}
-
-fn peak_bytes() -> Int {
-  :ok(_, _, peak) = Process.resource_usage() else panic("the peak memory can't be read")
-  peak
 }
 
 fn main() {

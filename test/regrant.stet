@@ -2,6 +2,7 @@
 // panics if that costs a command, or if a regrant's time depends on the size of the backlog.
 import random
 import revoke { Report }
+import ./support/measuring { best_pair, nanoseconds_each }
 import ./support/rig { Rig }
 
 const max_backlog = 65_536
@@ -11,10 +12,6 @@ fn with_pages(pages: Int, granted: Int) -> Rig {
   var rig = Rig.with_two_guests(pages)
   for page in 0..granted { rig.grant(0, u32(page)) }
   rig
-}
-
-fn nanoseconds_each(start: MonotonicTime, count: Int) -> F64 {
-  (Clock.monotonic() - start).float_seconds() * 1e9 / F64(count)
 }
 
 fn check_million_rounds() {
@@ -65,14 +62,11 @@ fn nanoseconds_a_page(size: Int, is_half_sent: Bool) -> F64 {
   nanoseconds_each(start, max_backlog)
 }
 
-// A search of the backlog would be about 64 times slower in the full one. The best of several runs
-// leaves out the machine's own pauses.
+// A search of the backlog would be about 64 times slower in the full one.
 fn compare(name: Str, is_half_sent: Bool) {
-  var small = F64.infinity(), full = F64.infinity()
-  for _ in 0..9 {
-    small = min(small, nanoseconds_a_page(1024, is_half_sent))
-    full = min(full, nanoseconds_a_page(max_backlog, is_half_sent))
-  }
+  (small, full) = best_pair(9, () => {
+    (nanoseconds_a_page(1024, is_half_sent), nanoseconds_a_page(max_backlog, is_half_sent))
+  })
 
   Console.print("{name}: {small.to_fixed(1)} ns a page, and {full.to_fixed(1)} in a full backlog")
   if full > 8.0 * small { panic("a regrant's time depends on the backlog") }

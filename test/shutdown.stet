@@ -4,6 +4,7 @@
 import random
 import revoke { Device, Page, Report, Reusable }
 import ../guard { Geometry }
+import ./support/measuring { best_pair, best_times, microseconds_since }
 import ./support/rig { Rig }
 
 const host_pages = 1 << 24
@@ -12,28 +13,22 @@ const max_backlog = 65_536
 const rounds = 10_000
 const most_devices = 1 << 16
 
-fn microseconds_since(start: MonotonicTime) -> F64 {
-  (Clock.monotonic() - start).float_seconds() * 1e6
-}
-
-// The call's time and each step's, in microseconds.
-data Times { call: F64, steps: List<F64> }
-
-// If there's a `bystander`, guest 1 revokes that page just before the first step.
-fn time_large_shutdown(pages: [Page], bystander: Page?) -> Times {
+// Returns the call's time and then each step's, in microseconds. If there's a `bystander`, guest 1
+// revokes that page just before the first step.
+fn time_large_shutdown(pages: [Page], bystander: Page?) -> List<F64> {
   var rig = Rig.with_two_guests(host_pages)
   rig.grant_all(0, pages)
   if bystander is some(page) { rig.grant(1, page) }
   commands_before = rig.unit.commands_run
   call_start = Clock.monotonic()
   rig.shut_down(0)
-  var times = Times { call: microseconds_since(call_start), steps: [] }
+  var times: List<F64> = [microseconds_since(call_start)]
   if bystander is some(page) { rig.revoke(1, page) }
 
   for step in 1..=65 {
     start = Clock.monotonic()
     report = rig.step()
-    times.steps.push(microseconds_since(start))
+    times.push(microseconds_since(start))
 
     var expected = Report {}
     if step == 1 {
@@ -58,26 +53,24 @@ fn time_large_shutdown(pages: [Page], bystander: Page?) -> Times {
   times
 }
 
-// Each time is the best of several runs, which leaves out the machine's own pauses.
 fn check_large_shutdown(shuffled: [Page]) {
   pages = shuffled[..large_guest_pages]
-  var best = time_large_shutdown(pages, bystander: shuffled[large_guest_pages])
-  for _ in 0..2 {
-    times = time_large_shutdown(pages, bystander: none)
-    best.call = min(best.call, times.call)
-    for at, edit time in best.steps { time = min(time, times.steps[at]) }
-  }
+  best = best_times(3, run => {
+    time_large_shutdown(pages, bystander: if run == 0 { shuffled[large_guest_pages] } else { none })
+  })
 
-  mean = best.steps.sum() / F64(best.steps.size)
-  slowest = best.steps.max() else panic("there are steps")
-  nanoseconds = best.steps.sum() * 1e3 / F64(pages.size)
+  call = best[0]
+  steps = best[1..]
+  mean = steps.sum() / F64(steps.size)
+  slowest = steps.max() else panic("there are steps")
+  nanoseconds = steps.sum() * 1e3 / F64(pages.size)
   Console.print(
-    "a large guest: {best.call.to_fixed(1)} us for the call, {nanoseconds.to_fixed(1)} ns a page"
+    "a large guest: {call.to_fixed(1)} us for the call, {nanoseconds.to_fixed(1)} ns a page"
   )
   Console.print("its polls: {mean.to_fixed(0)} us on average, and {slowest.to_fixed(0)} at most")
 
   // Just reading the guest's pages would take milliseconds.
-  if best.call > 100.0 { panic("the call's time depends on the guest's pages") }
+  if call > 100.0 { panic("the call's time depends on the guest's pages") }
   if slowest > 3.0 * mean { panic("the work isn't spread evenly") }
 }
 
@@ -113,11 +106,9 @@ fn check_small_shutdowns(shuffled: [Page]) {
     large.run_until_idle()
   }
 
-  var on_small = F64.infinity(), on_large = F64.infinity()
-  for _ in 0..5 {
-    on_small = min(on_small, microseconds_a_round(edit small, pages))
-    on_large = min(on_large, microseconds_a_round(edit large, pages))
-  }
+  (on_small, on_large) = best_pair(5, () => {
+    (microseconds_a_round(edit small, pages), microseconds_a_round(edit large, pages))
+  })
 
   Console.print(
     "a small guest: {on_small.to_fixed(2)} us, and {on_large.to_fixed(2)} on a large host"
@@ -140,11 +131,9 @@ fn microseconds_with_most_devices(stuck_count: Int) -> F64 {
 
 // Searching past the stuck devices for each one that has drained would be hundreds of times slower.
 fn check_most_devices() {
-  var working = F64.infinity(), half_stuck = F64.infinity()
-  for _ in 0..3 {
-    working = min(working, microseconds_with_most_devices(0))
-    half_stuck = min(half_stuck, microseconds_with_most_devices(most_devices / 2))
-  }
+  (working, half_stuck) = best_pair(3, () => {
+    (microseconds_with_most_devices(0), microseconds_with_most_devices(most_devices / 2))
+  })
 
   Console.print(
     "the most devices: {working.to_fixed(0)} us, and {half_stuck.to_fixed(0)} with half stuck"

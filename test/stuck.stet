@@ -3,6 +3,7 @@
 // or hundreds of times slower.
 import revoke { Device, Options, Refusal }
 import ../guard { Geometry }
+import ./support/measuring { best_pair, nanoseconds_each }
 import ./support/rig { Rig }
 
 const early_count = 60_000
@@ -52,7 +53,7 @@ fn nanoseconds_a_page(holds_pages: Bool, replugs: Bool) -> F64 {
   }
 
   rig.run(100)
-  time = Clock.monotonic() - start
+  nanoseconds = nanoseconds_each(start, later_count)
   if rig.released != later_count or rig.driver.backlog(0) != held_count {
     panic("the wrong number of pages came back")
   }
@@ -60,7 +61,7 @@ fn nanoseconds_a_page(holds_pages: Bool, replugs: Bool) -> F64 {
   rig.recover(0)
   rig.step()
   if rig.released != later_count + held_count { panic("the held pages didn't come back") }
-  time.float_seconds() * 1e9 / F64(later_count)
+  nanoseconds
 }
 
 // Each device is stuck on a page that was granted after the one before it was blocked, so no two
@@ -82,17 +83,11 @@ fn nanoseconds_a_drain(holds_pages: Bool) -> F64 {
   }
 
   if not rig.driver.is_idle() { panic("the held pages didn't come back") }
-  (Clock.monotonic() - start).float_seconds() * 1e9 / F64(stuck_count)
+  nanoseconds_each(start, stuck_count)
 }
 
-// The best of several runs leaves out the machine's own pauses.
 fn compare(name: Str, nanoseconds: fn(Bool) -> F64 fails Refusal) {
-  var without = F64.infinity(), with_held = F64.infinity()
-  for _ in 0..5 {
-    without = min(without, nanoseconds(false))
-    with_held = min(with_held, nanoseconds(true))
-  }
-
+  (without, with_held) = best_pair(5, () => (nanoseconds(false), nanoseconds(true)))
   Console.print("{name}: {without.to_fixed(1)} ns, and {with_held.to_fixed(1)} with pages held")
   if with_held > 3.0 * without { panic("held pages slow the polls") }
 }
