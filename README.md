@@ -156,7 +156,7 @@ A *marker* is a numbered command for the guard or for one device, which *answers
 - That a page comes back at the first poll at which nothing holds it, so that a device that's leaving holds up only pages that were granted before it was blocked. Also that what it confirmed before then counts, with or without a poll in between, and that no later answer does. tests/holding.tests compares each poll's lists with a model's.
 - That a shutdown ends at the first poll after which the guest has nothing, that its batch waits only for the guard, and that the next guest with its number can use none of its pages. tests/races.tests and tests/holding.tests shut guests down at random, and compare each poll with a model.
 - That a shutdown's time depends only on the guest's present pages and devices, and is spread evenly over its polls, which test/shutdown.stet times.
-- That a guest's number keeps no memory after `:shut_down`, which test/memory.stet and test/leftovers.stet measure. What a running guest costs was only measured by hand.
+- That a guest's number keeps no memory after `:shut_down`, which test/memory_after_stuck_guests.stet and test/memory_after_random_guests.stet measure. What a running guest costs was only measured by hand.
 - That a batch is sent as soon as it's full and the guard has confirmed the last, and that a smaller one waits for `max_delay`. tests/holding.tests compares each poll's commands with a model.
 - That polls get no slower as held pages pile up, which test/stuck.stet times. The driver's memory behind a stuck device was only measured by hand.
 - That a page is too late for `regrant` just when its batch's commands have been sent, which tests/holding.tests compares with the ring. Also that a regranted page adds nothing to a later batch, how a regrant affects the wait for `max_delay`, and that the driver is idle by the next poll.

@@ -43,6 +43,7 @@ Unit is Guard {
   fn device_completion(self, device: Device) -> u32 { @device_completions[Int(device)] }
 }
 
+// The other scripts' rig only runs on the simulator.
 type Rig { unit: Unit, driver: Driver, now: MonotonicTime }
 
 fn Rig.poll(edit self) {
