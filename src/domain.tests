@@ -11,40 +11,40 @@ test "pages are due when there are enough, or when they've waited long enough" {
   var domain = Domain(0)
   start = Clock.monotonic()
   expect not domain.is_due(0, start - 1h, 3, 1ms)
-  domain.collect(1)
+  domain.add_unsent(1)
   expect not domain.is_due(0, start, 3, 1ms)
-  domain.collect(2)
+  domain.add_unsent(2)
   expect not domain.is_due(0, start + 999us, 3, 1ms)
   expect domain.is_due(0, start + 1ms, 3, 1ms) and domain.is_due(0, start, 2, 1ms)
 }
 
-test "the wait goes on until the last collected page is taken out" {
+test "the wait goes on until the last unsent page is taken out" {
   var domain = Domain(0)
   start = Clock.monotonic()
-  for page in [Page(1), 2] { domain.collect(page) }
+  for page in [Page(1), 2] { domain.add_unsent(page) }
   expect not domain.is_due(0, start, 3, 1ms)
-  expect domain.uncollect(1) and domain.is_due(0, start + 1ms, 3, 1ms)
-  expect domain.uncollect(2) and domain.is_idle()
-  domain.collect(1)
+  expect domain.remove_unsent(1) and domain.is_due(0, start + 1ms, 3, 1ms)
+  expect domain.remove_unsent(2) and domain.is_idle()
+  domain.add_unsent(1)
   expect not domain.is_due(0, start + 1ms, 3, 1ms) and domain.is_due(0, start + 2ms, 3, 1ms)
 }
 
-test "any collected page can be taken out, and a batch has just the rest" (seed: Int) {
+test "any unsent page can be taken out, and a batch has just the rest" (seed: Int) {
   var domain = Domain(0), ring = Ring(32), rng = random.new(seed), unsent = List<Page>()
   for _ in 0..300 {
     page = u32(rng.below(16))
     match rng.below(20) {
       0..=11 => if not unsent.has(page) {
-        domain.collect(page)
+        domain.add_unsent(page)
         unsent.push(page)
       }
       12..=18 => {
-        expect domain.uncollect(page) == unsent.has(page)
+        expect domain.remove_unsent(page) == unsent.has(page)
         unsent.retain(other => other != page)
       }
       else => if not unsent.is_empty() {
         domain.send_batch(Costs {}, edit ring)
-        expect not domain.uncollect(unsent[0])
+        expect not domain.remove_unsent(unsent[0])
         expect domain.release_batch(ring.last_issued(), grants) == unsent.sorted()
         unsent.clear()
       }
@@ -57,9 +57,9 @@ test "any collected page can be taken out, and a batch has just the rest" (seed:
 test "the next batch waits until the guard has taken the last one" {
   var domain = Domain(0), ring = Ring(32)
   now = Clock.monotonic()
-  domain.collect(1)
+  domain.add_unsent(1)
   domain.send_batch(Costs {}, edit ring)
-  domain.collect(2)
+  domain.add_unsent(2)
   expect not domain.is_due(ring.last_confirmed(), now, 1, 0s)
   expect domain.is_due(ring.last_issued(), now, 1, 0s)
 }
@@ -71,7 +71,7 @@ test "a batch waits for the guard and for every device" {
     domain.add_link(Link.join(device, 0, Completions(0), edit ring))
   }
 
-  for page in [Page(9), 8] { domain.collect(page) }
+  for page in [Page(9), 8] { domain.add_unsent(page) }
   domain.send_batch(Costs {}, edit ring)
   ticket = ring.last_issued()
   ring.submit()

@@ -19,7 +19,7 @@ const geometry = Geometry {
   ring_slots: 1024,
 }
 
-type Known = free | granted(Guest) | collected(Guest) | sent
+type Known = free | granted(Guest) | unsent(Guest) | sent
 type Status = vacant | attached(Guest) | leaving(Guest)
 
 // The registers start at 0 and don't wrap here, so markers are compared as plain numbers.
@@ -105,13 +105,11 @@ fn Model.release(edit self) -> List<Reusable> {
 // The backlog never fills in a test with shutdowns, so a poll revokes all of such a guest's pages.
 fn Model.revoke_for_shutdowns(edit self) {
   for edit known in @pages {
-    if known is :granted(guest) and @shutting_down.has(guest) { known = :collected(guest) }
+    if known is :granted(guest) and @shutting_down.has(guest) { known = :unsent(guest) }
   }
 }
 
-fn Model.unsent_count(self, guest: Guest) -> Int {
-  @pages.count(known => known == :collected(guest))
-}
+fn Model.unsent_count(self, guest: Guest) -> Int { @pages.count(known => known == :unsent(guest)) }
 
 fn Model.backlog(self, guest: Guest) -> Int {
   @unsent_count(guest)
@@ -140,7 +138,7 @@ fn Model.note_command(edit self, command: Command) {
     if command is :mark_device(device, number) { batch.waits[device] = some(number) }
     if command is :mark_guard(number) { batch.guard_marker = number }
   } else if command is :invalidate(:of_guard(guest), _) | :flush(:of_guard(guest)) {
-    pages = all_pages().filter(page => @pages[page] == :collected(guest))
+    pages = all_pages().filter(page => @pages[page] == :unsent(guest))
     for page in pages { @pages[page] = :sent }
     var waits = Map<Device, u32?>()
     for device in all_devices() {
@@ -177,7 +175,7 @@ fn World.take_random_step(edit self) {
         and not @model.shutting_down.has(owner)
         and @model.backlog(owner) < @options.max_backlog {
       with Guard = edit @unit { @driver.revoke(owner, page) }
-      @model.pages[page] = :collected(owner)
+      @model.pages[page] = :unsent(owner)
     }
     50..=59 => if @model.devices[Int(device)] == :vacant and not @model.shutting_down.has(guest) {
       @unit.set_health(device, :working)
@@ -213,7 +211,7 @@ fn World.detach(edit self, device: Device) {
 // The page still waits for every device that could have used it since its grant.
 fn World.regrant(edit self, page: Page) {
   guest = match @model.pages[page] {
-    :collected(owner) => owner
+    :unsent(owner) => owner
     :sent => @model.sender(page)
     :free | :granted(_) => return
   }
@@ -257,7 +255,7 @@ fn World.poll(edit self) {
   }
 
   @commands_read = calls.size
-  for guest in due { expect not @model.pages.has(:collected(guest)) }
+  for guest in due { expect not @model.pages.has(:unsent(guest)) }
   if @options.max_delay == longer_than_any_test {
     expect @model.batches.size == batches_before + due.size
   }
