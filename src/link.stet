@@ -211,10 +211,11 @@ pub fn Link.block(edit self, last_grant: GrantNumber) {
   @watchdog = :idle
 }
 
-// Reads the device's progress. The guard has passed on the commands before `delivered`.
+// Reads the device's progress. `last_confirmed` is the last ticket that the guard has confirmed, so
+// it has passed on the commands before that.
 pub fn Link.watch(
   edit self,
-  delivered: Ticket,
+  last_confirmed: Ticket,
   last_grant: GrantNumber,
   now: MonotonicTime,
   timeout: Duration,
@@ -234,7 +235,7 @@ pub fn Link.watch(
   claim if @state == :drained
       and old @state != :drained
       and @unanswered.items().last() is some(marker) {
-    marker.ticket <= delivered
+    marker.ticket <= last_confirmed
   }
 
   claim if @state is :draining(_) and old @state is not :draining(_) {
@@ -260,15 +261,15 @@ pub fn Link.watch(
   claim never uses Guard except [Guard.device_completion, Guard.is_drained, Guard.write_device]
 
   match @state {
-    :joining | :active => @watch_answers(delivered, last_grant, now, timeout)
-    :draining(_) => @watch_drain(delivered, now, timeout)
+    :joining | :active => @watch_answers(last_confirmed, last_grant, now, timeout)
+    :draining(_) => @watch_drain(last_confirmed, now, timeout)
     :drained => none
   }
 }
 
 fn Link.watch_answers(
   edit self,
-  delivered: Ticket,
+  last_confirmed: Ticket,
   last_grant: GrantNumber,
   now: MonotonicTime,
   timeout: Duration,
@@ -284,7 +285,7 @@ fn Link.watch_answers(
 
   // Nor is it blamed for a marker that the guard hasn't passed on.
   oldest = try @unanswered.first()
-  if oldest.ticket > delivered or not @watchdog.fires(now, timeout) { return none }
+  if oldest.ticket > last_confirmed or not @watchdog.fires(now, timeout) { return none }
   @block(last_grant)
   :timed_out(@device)
 }
@@ -303,13 +304,18 @@ fn Link.read_answers(edit self) -> Bool {
   has_answered
 }
 
-fn Link.watch_drain(edit self, delivered: Ticket, now: MonotonicTime, timeout: Duration) -> Event? {
+fn Link.watch_drain(
+  edit self,
+  last_confirmed: Ticket,
+  now: MonotonicTime,
+  timeout: Duration,
+) -> Event? {
   if not Guard.is_drained(@device) {
     return if @watchdog.fires(now, timeout) { :stuck(@device) } else { none }
   }
 
   // Without this wait, attaching and detaching could fill a stalled ring's outbox without limit.
-  if @unanswered.last() is some(marker) and marker.ticket > delivered { return none }
+  if @unanswered.last() is some(marker) and marker.ticket > last_confirmed { return none }
   @state = :drained
   :detached(@device)
 }
