@@ -401,7 +401,7 @@ pub fn Domain.release_batch(
 
   ticket = (try @batches.first()).ticket
   if ticket > last_confirmed
-      or not @links.all(link => link.is_leaving() or link.has_let_go(ticket)) {
+      or not @links.all(link => link.is_leaving() or link.is_done_with_batch(ticket)) {
     return none
   }
 

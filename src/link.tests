@@ -63,11 +63,11 @@ test "an answer lets go of the batches up to it, however late it's read" {
   rig.unit.set_health(0, :silent)
   first = rig.flush()
   second = rig.flush()
-  expect rig.run(0s) is none and not rig.link.has_let_go(first)
+  expect rig.run(0s) is none and not rig.link.is_done_with_batch(first)
 
   rig.answer_once()
   expect rig.run(1h) is none
-  expect rig.link.has_let_go(first) and not rig.link.has_let_go(second)
+  expect rig.link.is_done_with_batch(first) and not rig.link.is_done_with_batch(second)
 }
 
 test "a timeout blocks the device, and only the drain lets go" {
@@ -77,10 +77,10 @@ test "a timeout blocks the device, and only the drain lets go" {
   expect rig.run(0s) is none and rig.run(999us) is none and rig.run(1us) == :timed_out(0)
   expect not rig.unit.start_transfer(0, 0, :read_write)
   expect rig.run(0s) is none and rig.run(timeout) == :stuck(0) and rig.run(1h) is none
-  expect not rig.link.has_let_go(ticket)
+  expect not rig.link.is_done_with_batch(ticket)
 
   rig.unit.set_health(0, :silent)
-  expect rig.run(0s) == :detached(0) and rig.link.has_let_go(ticket)
+  expect rig.run(0s) == :detached(0) and rig.link.is_done_with_batch(ticket)
 }
 
 test "a device's time starts again at each answer" {
@@ -118,9 +118,9 @@ test "a device isn't blamed for a stalled guard" {
   var rig = Rig.busy()
   rig.unit.is_stalled = true
   ticket = rig.flush()
-  expect rig.run(0s) is none and rig.run(1h) is none and not rig.link.has_let_go(ticket)
+  expect rig.run(0s) is none and rig.run(1h) is none and not rig.link.is_done_with_batch(ticket)
   rig.unit.is_stalled = false
-  expect rig.run(0s) is none and rig.link.has_let_go(ticket)
+  expect rig.run(0s) is none and rig.link.is_done_with_batch(ticket)
 }
 
 test "a late answer to the last guest's marker doesn't attach the device" {
