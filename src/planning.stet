@@ -53,6 +53,9 @@ pub spec fn covers(ranges: [Range], pages: [Page]) -> Bool {
 // position of its first page, and `cost_before` is the cost of covering the pages before that.
 data Fork { order: Order, start: Size, cost_before: Int }
 
+// The largest range has order 32, so every fork is smaller than this.
+const above_every_order = 33
+
 // Aligned ranges form a binary tree, and the cheapest cover of a node is either the node itself or
 // the cheapest covers of its halves. Only a node with pages in both halves is worth trying, and
 // there is one of those between each two neighbors, so this takes linear time.
@@ -68,9 +71,9 @@ fn cheapest_cover(pages: [Page], costs: Costs) -> (List<Range>, Int) {
     ranges.push(Range { first: page, order: 0 })
     cost += costs.range
 
-    // Decide each fork that ends at this page, smallest first.
+    // Decide each fork that ends at this page, smallest first. They all end at the last page.
     next_order = pages.get(at + 1).map(next => (page ^ next).bit_width())
-    while forks.last() is some(fork) and fork.order < (next_order else 33) {
+    while forks.last() is some(fork) and fork.order < (next_order else above_every_order) {
       (start, cost_before) = (fork.start, fork.cost_before)
       bystanders = (1 << fork.order) - (at + 1 - start)
       merged_cost = cost_before + costs.range + costs.bystander * bystanders
