@@ -7,26 +7,45 @@ const grants: [GrantNumber; 16] = [0; 16]
 
 with Guard = Simulator(Geometry { pages: 16, guests: 1, devices: 2, ring_slots: 32 })
 
+const small_batches = Options { batch_size: 3, max_delay: 1ms }
+
+// Asks as a poll does, which starts the wait first.
+fn Domain.is_due_at_poll(edit self, now: MonotonicTime) -> Bool {
+  @start_delay(now)
+  @is_due(0, now, small_batches)
+}
+
 test "pages are due when there are enough, or when they've waited long enough" {
   var domain = Domain(0)
   start = Clock.monotonic()
-  expect not domain.is_due(0, start - 1h, 3, 1ms)
+  expect not domain.is_due_at_poll(start - 1h)
   domain.add_unsent(1)
-  expect not domain.is_due(0, start, 3, 1ms)
+  expect not domain.is_due_at_poll(start)
   domain.add_unsent(2)
-  expect not domain.is_due(0, start + 999us, 3, 1ms)
-  expect domain.is_due(0, start + 1ms, 3, 1ms) and domain.is_due(0, start, 2, 1ms)
+  expect not domain.is_due_at_poll(start + 999us)
+  expect domain.is_due_at_poll(start + 1ms)
+  expect domain.is_due(0, start, Options { ..small_batches, batch_size: 2 })
+}
+
+test "pages are due at once if they fill the backlog, or their guest is shutting down" {
+  var domain = Domain(0)
+  now = Clock.monotonic()
+  domain.add_unsent(1)
+  expect not domain.is_due_at_poll(now)
+  expect domain.is_due(0, now, Options { ..small_batches, max_backlog: 1 })
+  domain.start_shutdown(0)
+  expect domain.is_due_at_poll(now)
 }
 
 test "the wait goes on until the last unsent page is taken out" {
   var domain = Domain(0)
   start = Clock.monotonic()
   for page in [Page(1), 2] { domain.add_unsent(page) }
-  expect not domain.is_due(0, start, 3, 1ms)
-  expect domain.remove_unsent(1) and domain.is_due(0, start + 1ms, 3, 1ms)
+  expect not domain.is_due_at_poll(start)
+  expect domain.remove_unsent(1) and domain.is_due_at_poll(start + 1ms)
   expect domain.remove_unsent(2) and domain.is_idle()
   domain.add_unsent(1)
-  expect not domain.is_due(0, start + 1ms, 3, 1ms) and domain.is_due(0, start + 2ms, 3, 1ms)
+  expect not domain.is_due_at_poll(start + 1ms) and domain.is_due_at_poll(start + 2ms)
 }
 
 test "any unsent page can be taken out, and a batch has just the rest" (seed: Int) {
@@ -60,8 +79,9 @@ test "the next batch waits until the guard has taken the last one" {
   domain.add_unsent(1)
   domain.send_batch(Costs {}, edit ring)
   domain.add_unsent(2)
-  expect not domain.is_due(ring.last_confirmed(), now, 1, 0s)
-  expect domain.is_due(ring.last_issued(), now, 1, 0s)
+  eager = Options { batch_size: 1, max_delay: 0s }
+  expect not domain.is_due(ring.last_confirmed(), now, eager)
+  expect domain.is_due(ring.last_issued(), now, eager)
 }
 
 test "a batch waits for the guard and for every device" {
