@@ -29,7 +29,7 @@ pub type Domain {
   pub readonly backlog: Size = 0,
   pub readonly is_shutting_down: Bool = false,
 }
-  claim @backlog == @unsent.size + @batches.map(batch => batch.pages.size).sum() + @held.size
+  claim @backlog == @unsent.size + page_count(@batches) + @held.size
   claim @index.size <= @unsent.size
     and every at in 0..@index.size { @index.keys()[at] == @unsent[at] }
   // No device has two links.
@@ -61,13 +61,17 @@ pub type Domain {
     every page: Page { @times_waiting(page) == (old self).times_waiting(page) }
   }
 
+spec fn page_count(batches: Deque<Batch>) -> Int { batches.map(batch => batch.pages.size).sum() }
+
+spec fn times_in(batches: Deque<Batch>, page: Page) -> Int {
+  batches.items().sum(batch => batch.pages.count_of(page))
+}
+
 // How many times a page is in the backlog.
 pub spec fn Domain.times_waiting(self, page: Page) -> Int {
   claim result >= 0
 
-  @unsent.count_of(page)
-    + @batches.items().sum(batch => batch.pages.count_of(page))
-    + @held.times_held(page)
+  @unsent.count_of(page) + times_in(@batches, page) + @held.times_held(page)
 }
 
 pub spec fn Domain.is_unsent(self, page: Page) -> Bool { @unsent.has(page) }
@@ -109,10 +113,7 @@ pub spec fn Domain.has_only_believed_registers(self, earlier: Domain) -> Bool {
     any before in earlier.links {
       before.device == link.device
         and before.joined == link.joined
-        and (before.markers.confirmed == link.markers.confirmed
-          or any Guard.device_completion(device) returned number {
-            device == link.device and link.markers.confirmed % (1 << 32) == number
-          })
+        and link.has_only_believed_register(before)
     }
   }
 }
@@ -465,12 +466,6 @@ fn put_in_front(edit batches: Deque<Batch>, take pages: List<HeldPage>) {
       batches.push_front(Batch { ticket: next.ticket, pages: [next.page] })
     }
   }
-}
-
-spec fn page_count(batches: Deque<Batch>) -> Int { batches.map(batch => batch.pages.size).sum() }
-
-spec fn times_in(batches: Deque<Batch>, page: Page) -> Int {
-  batches.items().sum(batch => batch.pages.count_of(page))
 }
 
 spec fn is_in(batches: Deque<Batch>, each: HeldPage) -> Bool {
