@@ -36,14 +36,14 @@ pub spec fn Plan.has(self, page: Page) -> Bool {
 // The pages have to be in ascending order, with no repeats, for the plan to be the cheapest. It
 // covers them in any case. A tie goes to the narrow plan.
 pub fn plan(pages: [Page], costs: Costs) -> Plan {
-  claim if result is :narrow(ranges) { covers(ranges, pages) and ranges.size <= pages.size }
+  claim if result is :narrow(ranges) { ranges.size <= pages.size }
   claim every page in pages { result.has(page) }
 
   (ranges, cost) = cheapest_cover(pages, costs)
   if cost <= costs.flush { :narrow(ranges) } else { :total }
 }
 
-pub spec fn covers(ranges: [Range], pages: [Page]) -> Bool {
+spec fn covers(ranges: [Range], pages: [Page]) -> Bool {
   every page in pages {
     any range in ranges { range.has(page) }
   }
