@@ -1,10 +1,18 @@
 # revoke
-A driver for a simulated memory guard, which takes pages back from a guest's devices and says when they are safe to reuse.
+This package takes memory back from hardware devices, and says when it's safe to reuse. It's for programs such as hypervisors.
 
-Clearing a page's entry isn't enough, because the guard and each device cache permissions, and transfers may be in progress. So the driver batches revoked pages, sends each cache the cheapest aligned ranges or a total flush, and waits for completion markers. A device that stops answering is blocked, and the pages that it may have reached wait until it has drained. Pages that are granted after it was blocked don't wait for it, so its guest can carry on.
+A *guest* is something that memory is lent to, such as a virtual machine. It has pages, and devices that read and write them directly. The *guard* is the hardware between those devices and memory, like an IOMMU, and lets a device use only the pages that were granted to its guest. This package is the guard's driver, and comes with a simulated guard to run it on.
+
+To take a page back, it isn't enough to clear its entry in the guard's table, because the guard and each device cache permissions, and transfers may be in progress. So a revoked page goes through these stages, and is in its guest's *backlog* until the last:
+1. It's *unsent* while the driver gathers the guest's revoked pages into a *batch*.
+2. The driver sends the batch through the guard's ring of commands. Each cache is told to drop the cheapest aligned ranges that cover the pages, or to flush everything.
+3. A *marker* follows, for the guard and for each device. That's a numbered command, which the hardware *answers* by showing the number in its register once it has done the commands before it. The answer *confirms* the batch.
+4. When they have all confirmed it, a poll reports the pages as reusable.
+
+A device that stops answering is *blocked*, so that it can start no transfer, and so is one that you detach. It's then *leaving*, and the pages that it may have reached are *held* until it has *drained*, which means that its transfers have ended. One that doesn't drain in time is *stuck*. Pages that are granted after it was blocked don't wait for it, so its guest can carry on.
 
 ## Using it
-Add the package with `stet add DIR local/revoke`. This program prints `attached(0)` and then `reusable: [7]`:
+In your own project, run `stet add DIR local/revoke`, where DIR is this package's folder. Then save this program as src/main.stet, and run it with `stet run src/main.stet`. It lends a page to a guest and takes it back, and prints `attached(0)` and then `reusable: [7]`.
 
 ```stet
 import local/revoke { Driver }
@@ -44,7 +52,9 @@ demo/main.stet goes on to a device that falls silent. Build it with `stet build 
 | `backlog(guest)`, `is_idle()` | Say what's still waiting. |
 | `owned(guest)` | Says how many pages are granted to the guest or in its backlog. |
 
-No call waits. The events are `:attached`, `:timed_out`, `:stuck` and `:detached` for a device, `:shut_down` for a guest, and `:guard_stalled`. After `:stuck`, the pages that were granted before the device was blocked, and that it hadn't confirmed, are held until it recovers, and after `:guard_stalled` all pages are. So a loop like the one above needs a way out.
+No call waits, so call `poll` regularly. To change a page's access, revoke it and grant it again.
+
+The events are `:attached`, `:timed_out`, `:stuck` and `:detached` for a device, `:shut_down` for a guest, and `:guard_stalled`. After `:stuck`, the pages that were granted before the device was blocked, and that it hadn't confirmed, are held until it recovers, and after `:guard_stalled` all pages are. So a loop like the one above needs a way out.
 
 `regrant` gives the guest the page again at once, with the access that it had, and costs no command. The page leaves the backlog, and isn't reported until it's revoked again. The call fails with `:page_not_revoked` if the page isn't in that guest's backlog, and with `:too_late` if its batch has been sent, in which case it's reported as usual. A regrant invalidates nothing, so a stuck device that was blocked after the page's `grant` still holds the page when it's next revoked.
 
@@ -57,9 +67,9 @@ During a shutdown, each poll revokes as many of the guest's pages as its backlog
 | `timeout` | 100ms | How long the hardware may go without progress. |
 | `costs` | range 16, bystander 1, flush 1024 | The relative costs of a range, of a page that it covers needlessly, and of a total flush. |
 
-A batch is full at `batch_size` pages, or at `max_backlog` less the guest's held pages if that's fewer. A *held* page is one whose batch the guard has confirmed, and that waits only for devices that are leaving. Other pages that have been sent don't count.
+A batch is full at `batch_size` pages, or at `max_backlog` less the guest's held pages if that's fewer. A page counts as held once the guard has confirmed its batch and it waits only for devices that are leaving. Other pages that have been sent don't count.
 
-guard.stet defines the hardware, as the port `Guard`. simulator.stet provides it, for your own tests. It can silence or wedge a device, stall the guard, and start its ring and each register anywhere.
+guard.stet defines the hardware, as the port `Guard`. simulator.stet provides it, for your own tests. It can make a device silent, so that it ignores commands, or wedged, so that its transfers don't end either. It can also stall the guard, and start its ring and each register anywhere.
 
 ## Limits
 - You can't declare a device drained. If it never drains, the pages that it may have reached stay held.
@@ -70,16 +80,16 @@ guard.stet defines the hardware, as the port `Guard`. simulator.stet provides it
 - Detaching tens of thousands of one guest's devices takes seconds, since the time grows with the square of their number.
 
 ## Speed
-test/scale.stet grants and revokes 2^22 pages, with four devices for each guest. The times are for each page, on one machine, and include the simulator's. Revoking includes the polls. The times in brackets are from the same machine, before the driver kept a list of each guest's pages for `shut_down`.
+test/scale.stet grants and revokes 2^22 pages, with four devices for each guest. The times are for each page, on one machine, and include the simulator's. Revoking includes the polls.
 
 | Pages | Granting | Revoking | Commands for each page, over all five caches |
 |-|-:|-:|-:|
-| In order | 8 ns (3) | 13 ns (10) | 0.02 |
-| In scattered runs of 16 | 23 ns (13) | 37 ns (29) | 0.32 |
-| Shuffled | 39 ns (22) | 58 ns (41) | 0.02 |
-| Shuffled among 64 guests | 39 ns (23) | 74 ns (53) | 0.13 |
-| Granted in order, revoked shuffled | 4 ns (3) | 58 ns (44) | 0.02 |
-| Granted shuffled, revoked in order | 37 ns (23) | 16 ns (10) | 0.02 |
+| In order | 8 ns | 13 ns | 0.02 |
+| In scattered runs of 16 | 23 ns | 37 ns | 0.32 |
+| Shuffled | 39 ns | 58 ns | 0.02 |
+| Shuffled among 64 guests | 39 ns | 74 ns | 0.13 |
+| Granted in order, revoked shuffled | 4 ns | 58 ns | 0.02 |
+| Granted shuffled, revoked in order | 37 ns | 16 ns | 0.02 |
 
 The first row's grants also pay for the first use of the process's memory.
 
@@ -107,14 +117,14 @@ The driver keeps 20 bytes for each page of memory, however often pages are grant
 | Each page in its backlog | About 100 bytes, if each is sent in a batch of its own | 6.5 MB |
 | Each unsent page, once `regrant` has looked for one | About 30 bytes | 2 MB |
 | Each device | About 230 bytes, 16 for each batch that it hasn't confirmed, and 16 for each page that it has held | About 1 MB for a stuck one |
-| Each batch that a device hasn't confirmed | 4 bytes for each page that was regranted before it was sent | 256 KB a batch, and 23 MB for a backlog of full ones |
+| Each batch that a device hasn't confirmed | 4 bytes for each page that was regranted before it was sent | Up to 256 KB for each such batch |
 
-All of that is freed at `:shut_down`, after which the number takes no more than one that was never used. The guests share one queue of the commands that wait for the ring, which takes 8 bytes a command, and stays at the largest size that it has needed.
+The last row's cost grows with the number of unconfirmed batches, which only `max_backlog` limits, and it lasts until their devices answer or are blocked. With `batch_size` 1, a silent device and a long `timeout`, 1,024 batches of one page each took 264 MB, so a full backlog of them could take gigabytes.
+
+All of a guest's memory is freed at `:shut_down`, after which the number takes no more than one that was never used. The guests share one queue of the commands that wait for the ring, which takes 8 bytes a command, and stays at the largest size that it has needed.
 
 ## What's proved
-The proofs are about the commands that the driver sends and the answers that it reads. They hold for any calls, at any times, and whatever the hardware answers. They say that nothing is released too early, and not that anything is released in time. src/history.stet defines their terms.
-
-A *marker* is a numbered command for the guard or for one device, which *answers* by showing that number in its register once it has done the commands before it.
+The proofs are about the commands that the driver sends and the answers that it reads. They hold for any calls, at any times, and whatever the hardware answers. They say that nothing is released too early, and not that anything is released in time. src/history.stet and src/proofs/revoke.stet define their terms, and `stet prove` checks them.
 
 **When a page is reusable**
 - `poll` reports a page only if the guard was sent a command to drop it after its entry was cleared, and has answered a later marker.
@@ -151,19 +161,28 @@ A *marker* is a numbered command for the guard or for one device, which *answers
 - The step that revokes a shutdown's pages takes them by their last `grant`, newest first, and goes on until the backlog is full or no granted page is left. It never revokes a page that a draining device will hold while it leaves one that the device won't. That each poll takes this step is only tested.
 
 ## What's only tested
-- That those commands and answers really put a page out of every cache that can be used and every transfer. That depends on the hardware behaving as guard.stet says. tests/races.tests checks it against the simulator, with faults, wraparound, and hardware that acts between any two of the driver's accesses.
-- That anything happens at all: a `poll` that did nothing would meet its claims. The tests check that every revoked page comes back when the guard runs and blocked devices drain, and that one guest's stuck device doesn't hold up another guest.
-- That a page comes back at the first poll at which nothing holds it, so that a device that's leaving holds up only pages that were granted before it was blocked. Also that what it confirmed before then counts, with or without a poll in between, and that no later answer does. tests/holding.tests compares each poll's lists with a model's.
-- That a shutdown ends at the first poll after which the guest has nothing, that its batch waits only for the guard, and that the next guest with its number can use none of its pages. tests/races.tests and tests/holding.tests shut guests down at random, and compare each poll with a model.
-- That a shutdown's time depends only on the guest's present pages and devices, and is spread evenly over its polls, which test/shutdown.stet times.
-- That a guest's number keeps no memory after `:shut_down`, which test/memory_after_stuck_guests.stet and test/memory_after_random_guests.stet measure. What a running guest costs was only measured by hand.
-- That a batch is sent as soon as it's full and the guard has confirmed the last, and that a smaller one waits for `max_delay`. tests/holding.tests compares each poll's commands with a model.
-- That polls get no slower as held pages pile up, which test/stuck.stet times. The driver's memory behind a stuck device was only measured by hand.
-- That a page is too late for `regrant` just when its batch's commands have been sent, which tests/holding.tests compares with the ring. Also that a regranted page adds nothing to a later batch, how a regrant affects the wait for `max_delay`, and that the driver is idle by the next poll.
-- That a regrant's average time doesn't depend on the backlog, which test/regrant.stet times. The driver's memory over many regrants was only measured by hand.
-- That the plan is the cheapest by the caller's costs, compared with a search of all aligned ranges.
-- That the queued commands are bounded while the guard is stalled.
-- That small batches don't pile up in front of a slow guard or device. tests/pace.tests checks how long each page waits.
-- When batches and timeouts are due, the other events, which refusal a call gets, and the order of the events and the reported pages.
+The rest is tested, and not proved. `stet test` runs revoke.tests, the files in tests/ and each module's own tests. `stet test --scripts` also runs the scripts in test/, which measure time and memory.
+
+**Safety on the hardware**
+- The proofs don't show that the commands and answers really put a page out of every cache that can be used and every transfer, since that depends on the hardware behaving as guard.stet says. tests/races.tests checks it against the simulator, with faults, wraparound, and hardware that acts between any two of the driver's accesses.
+
+**Progress**
+- A `poll` that did nothing would meet its claims. So the tests check that every revoked page comes back when the guard runs and blocked devices drain, and that one guest's stuck device doesn't hold up another guest.
+- tests/holding.tests compares each poll's lists with a model's, to check that a page comes back at the first poll at which nothing holds it. So a device that's leaving holds up only pages that were granted before it was blocked. What it confirmed before then counts, with or without a poll in between, and no later answer does.
+- tests/races.tests and tests/holding.tests shut guests down at random, and compare each poll with a model. They check that a shutdown ends at the first poll after which the guest has nothing, that its batch waits only for the guard, and that the next guest with its number can use none of its pages.
+
+**Batches and regrants**
+- tests/holding.tests compares each poll's commands with a model. It checks that a batch is sent as soon as it's full and the guard has confirmed the last, and that a smaller one waits for `max_delay`.
+- tests/pace.tests checks how long each page waits, to show that small batches don't pile up in front of a slow guard or device.
+- src/planning.tests checks that a batch's commands are the cheapest by the caller's costs, against a search of all aligned ranges.
+- tests/holding.tests reads the ring to check that a page is too late for `regrant` just when its batch's commands have been sent. Other tests check that a regranted page adds nothing to a later batch, how a regrant affects the wait for `max_delay`, and that the driver is idle by the next poll.
+- revoke.tests checks that the queued commands are bounded while the guard is stalled.
+- Tests of single cases check when batches and timeouts are due, the other events, which refusal a call gets, and the order of the events and the reported pages.
+
+**Time and memory**
+- test/shutdown.stet checks that a shutdown's time depends only on the guest's present pages and devices, and is spread evenly over its polls.
+- test/stuck.stet checks that polls get no slower as held pages pile up, and test/regrant.stet checks that a regrant's average time doesn't depend on the backlog.
+- Two scripts check that a guest's number keeps no memory after `:shut_down`. test/memory_after_stuck_guests.stet looks for a large amount after guests with full backlogs, and test/memory_after_random_guests.stet looks for even a few bytes after many small, varied guests.
+- What a running guest costs was only measured by hand, and so was the driver's memory behind a stuck device and over many regrants.
 
 Indexes and counts are checked at run time, and the proofs say nothing of a call that panics. The limits above say what's assumed about the hardware.
